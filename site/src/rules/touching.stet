@@ -1,0 +1,103 @@
+// What it means for a line to touch a shape, and the proof that geometry's quick test is safe.
+import ./geometry { Block, Disc, Point, Shape, cross, dot, squared_distance }
+
+// Whether the shape, with its edge, holds the point that is `part / whole` of the way from a to b.
+// Both sides of each comparison are scaled by `whole`, to stay in integers.
+pub spec fn holds(shape: Shape, a: Point, b: Point, part: Int, whole: Int) -> Bool {
+  x = a.x * (whole - part) + b.x * part
+  y = a.y * (whole - part) + b.y * part
+  match shape {
+    :block(block) => block.left * whole <= x <= block.right * whole and y <= block.top * whole
+    :disc(disc) => {
+      (across, up) = (x - disc.center.x * whole, y - disc.center.y * whole)
+      across * across + up * up <= disc.radius * disc.radius * whole * whole
+    }
+  }
+}
+
+// A line that's said to miss a shape has no point in it, however thin the shape or long the line.
+pub proof fn a_miss_never_touches(shape: Shape, a: Point, b: Point, part: Int, whole: Int) {
+  require 0 <= part <= whole and whole > 0
+  require shape.is_missed_by(a, b)
+  claim not holds(shape, a, b, part, whole)
+
+  match shape {
+    :block(block) => block_is_untouched(block, a, b, part, whole)
+    :disc(disc) => disc_is_untouched(disc, a, b, part, whole)
+  }
+}
+
+proof fn block_is_untouched(block: Block, a: Point, b: Point, part: Int, whole: Int) {
+  require 0 <= part <= whole and whole > 0
+  require Shape.block(block).is_missed_by(a, b)
+  claim not holds(:block(block), a, b, part, whole)
+
+  x = a.x * (whole - part) + b.x * part
+  y = a.y * (whole - part) + b.y * part
+  prove min(a.x, b.x) * whole <= x <= max(a.x, b.x) * whole
+  prove min(a.y, b.y) * whole <= y
+
+  // Each top corner is on the same side of the line, whichever of its points we look from.
+  (run, rise, depth) = (b.x - a.x, b.y - a.y, block.top * whole - y)
+  prove cross(a, b, Point { x: block.left, y: block.top }) * whole
+    == run * depth - rise * (block.left * whole - x)
+  prove cross(a, b, Point { x: block.right, y: block.top }) * whole
+    == run * depth - rise * (block.right * whole - x)
+}
+
+proof fn disc_is_untouched(disc: Disc, a: Point, b: Point, part: Int, whole: Int) {
+  require 0 <= part <= whole and whole > 0
+  require Shape.disc(disc).is_missed_by(a, b)
+  claim not holds(:disc(disc), a, b, part, whole)
+
+  (center, limit) = (disc.center, disc.radius * disc.radius)
+  (run, rise) = (b.x - a.x, b.y - a.y)
+  if dot(a, b, center) <= 0 {
+    leaving_stays_out(a.x - center.x, a.y - center.y, run, rise, part, whole, limit)
+  } else if dot(b, a, center) <= 0 {
+    leaving_stays_out(b.x - center.x, b.y - center.y, -run, -rise, whole - part, whole, limit)
+  } else {
+    passing_stays_out(a.x - center.x, a.y - center.y, run, rise, part, whole, limit)
+  }
+}
+
+spec fn square(n: Int) -> Int { n * n }
+
+// In these two, the disc is at the origin, its squared radius is `limit`, and the line starts at
+// (x, y).
+proof fn leaving_stays_out(x: Int, y: Int, run: Int, rise: Int, part: Int, whole: Int, limit: Int) {
+  require part >= 0 and whole > 0
+  require x * x + y * y > limit and x * run + y * rise >= 0
+  claim square(x * whole + run * part) + square(y * whole + rise * part) > limit * whole * whole
+
+  prove (x * x + y * y) * whole * whole > limit * whole * whole
+  prove (x * run + y * rise) * part * whole >= 0
+  prove square(run * part) + square(rise * part) >= 0
+}
+
+proof fn passing_stays_out(x: Int, y: Int, run: Int, rise: Int, part: Int, whole: Int, limit: Int) {
+  require whole > 0
+  require square(x * rise - y * run) > limit * (run * run + rise * rise)
+  claim square(x * whole + run * part) + square(y * whole + rise * part) > limit * whole * whole
+
+  (across, up) = (x * whole + run * part, y * whole + rise * part)
+  prove across * rise - up * run == (x * rise - y * run) * whole
+  scaling_keeps_order(square(x * rise - y * run), limit * (run * run + rise * rise), whole * whole)
+  beyond_the_foot(across, up, run, rise, limit * whole * whole)
+}
+
+// No point of a line is nearer to the origin than the foot of the perpendicular.
+proof fn beyond_the_foot(x: Int, y: Int, run: Int, rise: Int, limit: Int) {
+  require square(x * rise - y * run) > limit * (run * run + rise * rise)
+  claim square(x) + square(y) > limit
+
+  length = run * run + rise * rise
+  prove (x * x + y * y) * length == square(x * rise - y * run) + square(x * run + y * rise)
+  prove square(x * run + y * rise) >= 0
+  scaling_keeps_order(x * x + y * y, limit, length)
+}
+
+proof fn scaling_keeps_order(a: Int, b: Int, factor: Int) {
+  require factor >= 0
+  claim (a * factor > b * factor) == (a > b and factor > 0)
+}
