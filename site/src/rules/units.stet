@@ -1,0 +1,8 @@
+// The units that people see. Decimals keep what's shown the same as what's worked with.
+
+pub type Meters = Decimal(1)
+pub type Degrees = Decimal(1)
+
+pub const meters_per_second_in_a_knot = 1852.0 / 3600.0
+
+pub fn to_meters(centimeters: Int) -> F64 { F64(centimeters) / 100.0 }
