@@ -1,0 +1,66 @@
+// The things on the training ground that a stream has to clear.
+import json { Json }
+import ./geometry { Block, Disc, Point, Shape }
+
+pub const ground_length = 120
+
+// A place on the ground, in meters from its left end.
+pub type Mark = Int where 0 <= it <= ground_length
+
+pub type Extent = Int where 0 <= it <= 2000
+
+// Sizes are in centimeters. A fuselage is seen end on, as a round hull on a stand.
+pub table Kind   | label: Str       | width: Extent | height: Extent | is_fuselage: Bool {
+  fuselage       | "fuselage"       | 600           | 800            | true
+  small_fuselage | "small fuselage" | 380           | 520            | true
+  container      | "container"      | 600           | 260            | false
+  fence          | "blast fence"    | 60            | 600            | false
+  tower          | "drill tower"    | 500           | 1400           | false
+}
+
+pub Kind is Json
+
+pub data Obstacle is Json { kind: Kind, at: Mark }
+
+pub fn Obstacle.left(self) -> Int { @at * 100 - @kind.width / 2 }
+pub fn Obstacle.right(self) -> Int { @at * 100 + @kind.width / 2 }
+
+// The page draws these same shapes, so what looks solid is solid.
+pub fn Obstacle.shapes(self) -> List<Shape> {
+  if not @kind.is_fuselage {
+    return [:block(Block { left: @left(), right: @right(), top: @kind.height })]
+  }
+
+  radius = @kind.width / 2
+  center = Point { x: @at * 100, y: @kind.height - radius }
+  stand = Block { left: center.x - radius / 2, right: center.x + radius / 2, top: center.y }
+  [:block(stand), :disc(Disc { center, radius })]
+}
+
+pub fn Obstacle.is_missed_by(self, a: Point, b: Point) -> Bool {
+  @shapes().all(shape => shape.is_missed_by(a, b))
+}
+
+pub spec fn clears(path: [Point], obstacles: [Obstacle]) -> Bool {
+  every i in 1..path.size {
+    every obstacle in obstacles { obstacle.is_missed_by(path[i - 1], path[i]) }
+  }
+}
+
+// The path runs into the obstacle on its way to the point at `step`.
+pub data Hit { kind: Kind, step: Size }
+
+pub fn first_hit(path: [Point], obstacles: [Obstacle]) -> Hit? {
+  claim (result is none) == clears(path, obstacles)
+  claim if result is some(hit) { 1 <= hit.step < path.size }
+
+  for step in 1..path.size {
+    for obstacle in obstacles {
+      if not obstacle.is_missed_by(path[step - 1], path[step]) {
+        return Hit { kind: obstacle.kind, step }
+      }
+    }
+  }
+
+  none
+}

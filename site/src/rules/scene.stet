@@ -1,0 +1,73 @@
+// All that decides whether a stream reaches: the truck, the weather and where things are.
+import json { Json }
+import ./flight { Jet, Model }
+import ./geometry { Point }
+import ./obstacles { Mark, Obstacle }
+import ./units { Degrees, Meters }
+import ./water { Liters, LitersPerMinute }
+
+// These are in centimeters. The nozzle is over the truck's front bumper.
+pub const truck_length = 1000
+pub const pan_radius = 200
+
+pub type NozzleHeight = Meters where 3 <= it <= 15, "Enter from 3 to 15 meters."
+pub type LowestTilt = Degrees where -45 <= it <= 0, "Enter from -45 to 0 degrees."
+pub type HighestTilt = Degrees where 0 <= it <= 85, "Enter from 0 to 85 degrees."
+
+pub data Truck is Json {
+  nozzle_height: NozzleHeight = 4.0,
+  lowest_tilt: LowestTilt = -15,
+  highest_tilt: HighestTilt = 70,
+  tank: Liters = 6000,
+  flow: LitersPerMinute = 2800,
+}
+
+pub type Wind = Int where -40 <= it <= 40
+pub type Gust = Int where 0 <= it <= 15
+
+// In knots. A positive wind blows to the right, and gusts vary it by `gust` either way.
+pub data Weather is Json { wind: Wind, gust: Gust }
+
+pub type Along = Meters where 0 <= it <= 120
+pub type Altitude = Meters where 0 <= it <= 30
+
+// Where the water should land.
+pub data Aim is Json { x: Along, y: Altitude = 0 }
+
+pub fn Aim.point(self) -> Point { Point { x: @x.units * 10, y: @y.units * 10 } }
+
+pub data Layout is Json { truck_at: Mark, fire_at: Mark, aim: Aim, obstacles: List<Obstacle> }
+
+pub data Scene is Json { truck: Truck, model: Model, weather: Weather, layout: Layout }
+
+// The truck always faces the landing point. This is 1 if that's to the right, and otherwise -1.
+pub fn Layout.facing(self) -> Int {
+  if @aim.point().x >= @truck_at * 100 { 1 } else { -1 }
+}
+
+// The landing point as the nozzle sees it, where x is the distance in front.
+pub fn Layout.aim_ahead(self) -> Point {
+  Point { x: (@aim.point().x - @truck_at * 100).abs(), y: @aim.point().y }
+}
+
+// Whether the truck stands clear of the fire and of every obstacle.
+pub fn Layout.has_room_for_truck(self) -> Bool {
+  front = @truck_at * 100
+  back = front - @facing() * truck_length
+  (left, right) = (min(front, back), max(front, back))
+  is_off_fire = right <= @fire_at * 100 - pan_radius or left >= @fire_at * 100 + pan_radius
+  is_off_fire and @obstacles.all(obstacle => right <= obstacle.left() or left >= obstacle.right())
+}
+
+pub fn Scene.tailwind(self) -> Int { @weather.wind * @layout.facing() }
+
+// The jet while a gust adds so many knots from behind the truck.
+pub fn Scene.jet(self, gust: F64 = 0.0) -> Jet {
+  Jet { model: @model, height: @truck.nozzle_height, tailwind: F64(@tailwind()) + gust }
+}
+
+// The water's whole path across the training ground, as if nothing were in its way.
+pub fn Scene.stream(self, tilt: Degrees, gust: F64 = 0.0) -> List<Point> {
+  (nozzle, facing) = (@layout.truck_at * 100, @layout.facing())
+  @jet(gust).path(tilt).map(point => Point { x: nozzle + point.x * facing, y: point.y })
+}
