@@ -1,21 +1,6 @@
-import ./flight { Model }
 import ./geometry { Point }
-import ./obstacles { Mark, Obstacle }
-
-// A truck that aims at a fire at the 60 m mark.
-pub fn sample(
-  truck_at: Mark,
-  wind: Wind = 0,
-  gust: Gust = 0,
-  obstacles: List<Obstacle> = [],
-) -> Scene {
-  Scene {
-    truck: Truck {},
-    model: Model { speed: 34.0, drag: 0.013 },
-    weather: Weather { wind, gust },
-    layout: Layout { truck_at, fire_at: 60, aim: Aim { x: 60 }, obstacles },
-  }
-}
+import ./obstacles { Obstacle }
+import ./samples { sample }
 
 test "a truck beyond the landing point turns round, and the same wind is then against it" {
   scene = sample(100, wind: 20)
