@@ -46,6 +46,7 @@ pub fn Fan.new(jet: Jet) -> Fan {
 
 pub fn solve(scene: Scene, branch: Branch) -> Outcome {
   claim if result is :offered(arc) { is_sound(arc, scene) }
+  claim identical(result, solve_with(Fan(scene.jet()), scene, branch))
 
   solve_with(Fan(scene.jet()), scene, branch)
 }

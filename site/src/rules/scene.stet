@@ -59,11 +59,13 @@ pub fn Layout.has_room_for_truck(self) -> Bool {
   is_off_fire and @obstacles.all(obstacle => right <= obstacle.left() or left >= obstacle.right())
 }
 
-pub fn Scene.tailwind(self) -> Int { @weather.wind * @layout.facing() }
+pub fn Scene.tailwind(self) -> Wind { @weather.wind * @layout.facing() }
 
 // The jet while a gust adds so many knots from behind the truck.
-pub fn Scene.jet(self, gust: F64 = 0.0) -> Jet {
-  Jet { model: @model, height: @truck.nozzle_height, tailwind: F64(@tailwind()) + gust }
+pub fn Scene.jet(self, gust: F64 = 0.0) -> Jet { @jet_in(@tailwind(), gust) }
+
+pub fn Scene.jet_in(self, tailwind: Wind, gust: F64 = 0.0) -> Jet {
+  Jet { model: @model, height: @truck.nozzle_height, tailwind: F64(tailwind) + gust }
 }
 
 // The water's whole path across the training ground, as if nothing were in its way.

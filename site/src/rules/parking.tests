@@ -1,0 +1,26 @@
+import ./obstacles { Obstacle }
+import ./samples { sample }
+
+fn spans(ratings: [Rating]) -> List<(Int, Int)> {
+  stretches(ratings, [:gusty, :clear]).map(stretch => (stretch.first, stretch.last))
+}
+
+// By a separate simulation, into 10 knots the stream goes 11.9 m at the lowest tilt, 50.5 m at best
+// and 23.1 m at the highest. With that wind behind it, those are 12.3 m, 73.0 m and 49.2 m.
+test "the workable stretches run from the tilt limits to the longest throw on each side" {
+  scene = sample(0, wind: -10)
+  expect spans(survey(scene, :low)) == [(10, 48), (73, 120)]
+  expect spans(survey(scene, :high)) == [(10, 36), (110, 120)]
+}
+
+test "a spot is gusty if only the gust band strikes" {
+  scene = sample(0, gust: 5, obstacles: [Obstacle { kind: :fence, at: 65 }])
+  (low, high) = (survey(scene, :low), survey(scene, :high))
+  expect low[10] == :clear and high[10] == :gusty and either(high, low)[10] == :clear
+}
+
+test "the nearest workable mark may be on either side, or missing" {
+  ratings: List<Rating> = [:clear, :unworkable, :unworkable, :unworkable, :gusty]
+  expect nearest_workable(ratings, 1) == 0 and nearest_workable(ratings, 3) == 4
+  expect nearest_workable([:unworkable], 0) is none
+}
