@@ -1,4 +1,3 @@
-import ./geometry { squared_distance }
 import ./obstacles { Kind, Obstacle }
 import ./paths { covers, end_of, up_to }
 import ./samples { sample }

@@ -1,0 +1,11 @@
+.stream { pointer-events: none; }
+polyline { fill: none; stroke-linecap: round; stroke-linejoin: round; }
+.band { fill: var(--branch); opacity: 0.22; }
+.arc { stroke: var(--branch); stroke-width: 4.5; }
+.ripples { stroke: #fff; stroke-width: 1.6; stroke-dasharray: 5 19; animation: run 0.5s linear infinite; }
+.tilt rect { fill: var(--branch); }
+.tilt text { fill: var(--paper); font-size: 15px; font-weight: 700; text-anchor: middle; }
+.trace { stroke: var(--ink); stroke-opacity: 0.55; stroke-width: 2; stroke-dasharray: 1 6; }
+.impact { stroke: var(--refusal); stroke-width: 3.5; stroke-linecap: round; }
+
+@keyframes run { to { stroke-dashoffset: -24; } }

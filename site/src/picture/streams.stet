@@ -1,0 +1,46 @@
+// The arcs and their gust bands.
+import ../answers { Answer }
+import ../rules/aiming { Arc }
+import ../rules/geometry { Point }
+import ../rules/paths { end_of }
+import ./frame
+
+pub view Stream(answer: Answer) {
+  <g class="stream branch-{answer.branch.name}">
+    if answer.band is some(band) {
+      <polygon class="band" points={frame.points(band.outline)}/>
+    }
+    match answer.outcome {
+      :offered(arc) => <Offered arc={arc}/>
+      :blocked(_, path) => <Blocked path={path}/>
+      else => {}
+    }
+  </g>
+}
+
+view Offered(arc: Arc) {
+  <polyline class="arc" points={frame.points(arc.path)}/>
+  <polyline class="ripples" points={frame.points(arc.path)}/>
+
+  // Halfway through its flight, a stream is near its top and well away from the truck.
+  middle = arc.path[arc.path.size / 2]
+
+  <g
+    class="tilt"
+    transform="translate({frame.units(middle.x)} {max(frame.units(-middle.y) - 24.0, frame.top + 18.0)})"
+  >
+    <rect x="-31" y="-12" width="62" height="24" rx="12"/>
+    <text y="5">"{arc.tilt}°"</text>
+  </g>
+}
+
+// A blocked arc isn't offered, but its trace shows why.
+view Blocked(path: List<Point>) {
+  end = end_of(path)
+
+  <polyline class="trace" points={frame.points(path)}/>
+  <path
+    class="impact"
+    d="M{frame.units(end.x) - 6.0} {frame.units(-end.y) - 6.0}l12 12m0-12l-12 12"
+  />
+}
