@@ -2,13 +2,23 @@
 import ./drill
 import ./rules/aiming { Branch, Fan, Outcome }
 import ./rules/gusts { Band }
+import ./rules/reach
+import ./rules/water
 
 pub data Answer { key branch: Branch, outcome: Outcome, band: Band? }
 
+// These are named so that the work that depends on them isn't redone for every drag.
+live truck = drill.current.truck
 live jet = drill.current.jet()
+live still_jet = drill.current.jet_in(0)
 live fan = Fan(@jet)
 
 pub live arcs = Branch.all.map(branch => answer(branch))
+pub live offered = @arcs.filter(it => it.outcome is :offered(_)).map(it => it.branch)
+
+pub live longest = reach.longest(@jet, @truck)
+pub live longest_in_still_air = reach.longest(@still_jet, @truck)
+pub live water_seconds = water.seconds_available(@truck.tank, @truck.flow)
 
 fn answer(branch: Branch) -> Answer {
   outcome = aiming.solve_with(@fan, drill.current, branch)

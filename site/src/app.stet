@@ -1,3 +1,4 @@
+import ./panels/readouts { Readouts, Verdict }
 import ./panels/weather { WeatherControls }
 import ./picture/stage { Stage }
 
@@ -9,7 +10,9 @@ view Page() {
         <p>"See what the wind does to the stream from a roof nozzle."</p>
       </hgroup>
     </header>
+    <Verdict/>
     <Stage/>
     <div class="controls"><WeatherControls/></div>
+    <Readouts/>
   </main>
 }

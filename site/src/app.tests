@@ -1,4 +1,6 @@
+// The tilts and distances in the page tests come from a separate, finer simulation.
 import test_tabs { css, open_tab }
+import ./reading { readout, text_of }
 
 with test_tabs
 
@@ -9,4 +11,44 @@ test "both arcs are drawn from the nozzle to the fire, until a headwind is too s
   expect tab.count(css(".band")) == 2
   tab.type("Wind", "-20")
   expect tab.count(css(".arc")) == 0 and tab.count(css(".band")) == 0
+}
+
+test "the readouts give each arc, the longest throw and the water" {
+  tab = open_tab("/")
+  expect text_of(tab, "verdict") == "Both arcs reach"
+  expect text_of(tab, "aiming") == "Aiming at the fire, 45.0 m away"
+  expect readout(tab, "arc-low")
+    == ["17.7°", "Peaks at 8 m.", "Gusts take it from 2.5 m short to 2.5 m long."]
+  expect readout(tab, "arc-high")
+    == ["49.2°", "Peaks at 25 m.", "Gusts take it from 5.4 m short to 5.4 m long."]
+  expect readout(tab, "reach") == ["50.5 m", "11.0 m shorter than in still air."]
+
+  // The tank really lasts 128.57 seconds.
+  expect readout(tab, "water") == ["128 s", "From 6,000 L at 2,800 L/min."]
+}
+
+test "a target that's out of range is labeled in the picture and in words" {
+  tab = open_tab("/")
+  expect not tab.is_visible("Unreachable")
+  tab.type("Wind", "-20")
+  expect tab.is_visible("Unreachable")
+  expect text_of(tab, "verdict") == "Unreachable from here"
+  expect readout(tab, "arc-low") == ["Out of range", "No such arc gets there in this wind."]
+}
+
+test "a tailwind lengthens the throw, and takes the high arc past the nozzle's limit" {
+  tab = open_tab("/")
+  tab.type("Wind", "10")
+  expect readout(tab, "reach") == ["73.0 m", "11.5 m longer than in still air."]
+  expect readout(tab, "arc-high") == ["Too steep", "It needs 72.5°, and the nozzle stops at 70.0°."]
+  expect text_of(tab, "verdict") == "Only the low arc reaches"
+  expect tab.count(css(".branch-high .arc")) == 0
+}
+
+test "strong gusts bring a warning, and no gusts bring no spread" {
+  tab = open_tab("/")
+  tab.type("Gusts", "8")
+  expect readout(tab, "arc-high").last() == "A gust can put it on the fuselage."
+  tab.type("Gusts", "0")
+  expect readout(tab, "arc-high") == ["49.2°", "Peaks at 25 m."]
 }

@@ -1,8 +1,66 @@
 // The sentences in which the page gives its answers.
-import ./rules/units { meters_per_second_in_a_knot }
+import ./rules/aiming { Branch, Outcome }
+import ./rules/gusts { Band }
+import ./rules/scene { Layout, Truck }
+import ./rules/units { Meters, meters_per_second_in_a_knot }
 
 pub fn wind(tailwind: Int) -> Text {
   if tailwind == 0 { return "Still air" }
   speed = (F64(tailwind.abs()) * meters_per_second_in_a_knot).to_fixed(1)
   "{tailwind.abs()} kt {if tailwind < 0 { "headwind" } else { "tailwind" }} ({speed} m/s)"
+}
+
+pub fn verdict(offered: [Branch]) -> Text {
+  match offered {
+    [] => "Unreachable from here"
+    [branch] => "Only the {branch.name} arc reaches"
+    else => "Both arcs reach"
+  }
+}
+
+pub fn landing_point(layout: Layout) -> Text {
+  ahead = "{Meters.units(layout.aim_ahead().x / 10)} m away"
+  if layout.aim.y > 0 { return "Aiming {ahead} and {layout.aim.y} m up" }
+  if layout.is_in_pan(layout.aim.point()) {
+    "Aiming at the fire, {ahead}"
+  } else {
+    "Aiming at the ground, {ahead}"
+  }
+}
+
+pub fn headline(outcome: Outcome) -> Text {
+  match outcome {
+    :offered(arc) => "{arc.tilt}°"
+    :blocked(_, _) => "Blocked"
+    :past_limit(tilt) => if tilt > 0 { "Too steep" } else { "Too close" }
+    :out_of_range => "Out of range"
+    :no_room => "No room"
+  }
+}
+
+pub fn explanation(outcome: Outcome, truck: Truck) -> Text {
+  match outcome {
+    :offered(arc) => "Peaks at {((arc.path.map(point => point.y).max() else 0) + 50) / 100} m."
+    :blocked(kind, _) => "The {kind.label} is in the way."
+    :past_limit(tilt) => {
+      limit = if tilt > 0 { truck.highest_tilt } else { truck.lowest_tilt }
+      "It needs {tilt}°, and the nozzle stops at {limit}°."
+    }
+    :out_of_range => "No such arc gets there in this wind."
+    :no_room => "The truck is parked on the fire or an obstacle."
+  }
+}
+
+pub fn gust_spread(band: Band) -> Text {
+  (first, second) = (band.against.overshoot, band.behind.overshoot)
+  "Gusts take it from {overshoot(min(first, second))} to {overshoot(max(first, second))}."
+}
+
+fn overshoot(meters: F64) -> Text {
+  "{meters.abs().to_fixed(1)} m {if meters < 0.0 { "short" } else { "long" }}"
+}
+
+pub fn against_still_air(gain: Meters) -> Text {
+  if gain == 0 { return "The same as in still air." }
+  "{gain.abs()} m {if gain < 0 { "shorter" } else { "longer" }} than in still air."
 }

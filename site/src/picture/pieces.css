@@ -24,3 +24,6 @@
 .halo { fill: none; stroke: #17202b; stroke-width: 6; }
 .ring { fill: none; stroke: #fff; stroke-width: 2.5; stroke-linecap: round; }
 .missed .halo { stroke: #d42a1e; }
+.refusal { fill: #d42a1e; pointer-events: none; }
+.refusal path { stroke: #d42a1e; stroke-width: 2; }
+.refusal text { fill: #fff; font-size: 15px; font-weight: 700; text-anchor: middle; }

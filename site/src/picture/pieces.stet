@@ -111,5 +111,12 @@ pub view Crosshair(aim: Aim, is_reached: Bool) {
     <circle class="halo" r="10"/>
     <circle class="ring" r="10"/>
     <path class="ring" d="M-16 0h10M16 0h-10M0-16v10M0 16v-10"/>
+    if not is_reached {
+      <g class="refusal">
+        <path d="M0-18V-58"/>
+        <rect x="-58" y="-82" width="116" height="24" rx="12"/>
+        <text y="-65">"Unreachable"</text>
+      </g>
+    }
   </g>
 }

@@ -45,8 +45,8 @@ view Breeze(wind: Wind) {
 view Windsock(wind: Wind) {
   droop = 84 - min(wind.abs(), 15) * 84 / 15
 
-  <g class="windsock" transform="translate(850 -74) scale({if wind < 0 { -1 } else { 1 }} 1)">
-    <path class="pole" d="M0-4V74"/>
+  <g class="windsock" transform="translate(1222 -72) scale({if wind < 0 { -1 } else { 1 }} 1)">
+    <path class="pole" d="M0-4V54"/>
     <g transform="rotate({droop})">
       <path fill="#f47b35" d="M2-8L52-3V3L2 8Z"/>
       <path fill="#fff" d="M12-7L22-6V6L12 7ZM32-5L42-4V4L32 5Z"/>

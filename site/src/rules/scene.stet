@@ -50,6 +50,10 @@ pub fn Layout.aim_ahead(self) -> Point {
   Point { x: (@aim.point().x - @truck_at * 100).abs(), y: @aim.point().y }
 }
 
+pub fn Layout.is_in_pan(self, point: Point) -> Bool {
+  point.y == 0 and (point.x - @fire_at * 100).abs() <= pan_radius
+}
+
 // Whether the truck stands clear of the fire and of every obstacle.
 pub fn Layout.has_room_for_truck(self) -> Bool {
   front = @truck_at * 100

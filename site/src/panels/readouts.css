@@ -1,0 +1,36 @@
+.verdict {
+  display: flex;
+  flex-wrap: wrap;
+  align-items: center;
+  gap: 0 0.5rem;
+  color: light-dark(#146c3a, #6fdc9b);
+}
+
+.verdict.refused { color: var(--refusal); }
+.verdict strong { font-size: 1.125rem; }
+.verdict span { color: var(--muted-foreground); }
+
+.readouts {
+  display: grid;
+  grid-template-columns: repeat(auto-fit, minmax(10rem, 1fr));
+  gap: 0.75rem;
+  font-variant-numeric: tabular-nums;
+}
+
+section {
+  padding: 0.75rem 1rem;
+  border: 1px solid var(--border);
+  border-radius: 12px;
+  background: var(--card);
+}
+
+h2 { color: var(--branch, var(--muted-foreground)); font-size: 0.875rem; }
+section strong { display: block; color: var(--branch, inherit); font-size: 1.75rem; line-height: 2.5rem; }
+section.withheld strong { color: var(--muted-foreground); font-size: 1.25rem; }
+p { font-size: 0.8125rem; }
+p:not(.warning) { color: var(--muted-foreground); }
+
+/* With a line of its own, a longer sentence can't push the picture down in the middle of a drag. */
+@media (max-width: 40rem) {
+  .verdict span { flex-basis: 100%; }
+}

@@ -1,0 +1,20 @@
+// How far the stream can go over open ground.
+import ./flight { Jet }
+import ./scene { Truck }
+import ./units { Degrees, Meters }
+
+pub data Reach { tilt: Degrees, distance: Meters }
+
+// Tries each degree up from the lowest tilt, and the highest tilt itself.
+pub fn longest(jet: Jet, truck: Truck) -> Reach {
+  claim truck.lowest_tilt <= result.tilt <= truck.highest_tilt
+
+  var best: Degrees = truck.highest_tilt, farthest = jet.throw(truck.highest_tilt)
+  for tenths in truck.lowest_tilt.units..truck.highest_tilt.units by 10 {
+    tilt = Degrees.units(tenths)
+    distance = jet.throw(tilt)
+    if distance > farthest { (best, farthest) = (tilt, distance) }
+  }
+
+  Reach { tilt: best, distance: units.nearest_tenth(farthest) }
+}
