@@ -5,6 +5,7 @@
 :root {
   --ink: light-dark(#17202b, #e8eef6);
   --paper: light-dark(#fff, #0e1420);
+  --apron: light-dark(#2b333f, #171d27);
   --refusal: light-dark(#c4271c, #ff8378);
 }
 

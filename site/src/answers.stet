@@ -2,19 +2,27 @@
 import ./drill
 import ./rules/aiming { Branch, Fan, Outcome }
 import ./rules/gusts { Band }
+import ./rules/parking { Rating }
 import ./rules/reach
 import ./rules/water
 
 pub data Answer { key branch: Branch, outcome: Outcome, band: Band? }
+pub data Lane { key branch: Branch, ratings: List<Rating> }
 
 // These are named so that the work that depends on them isn't redone for every drag.
 live truck = drill.current.truck
 live jet = drill.current.jet()
 live still_jet = drill.current.jet_in(0)
+live unparked = parking.parked_at(drill.current, 0)
 live fan = Fan(@jet)
 
 pub live arcs = Branch.all.map(branch => answer(branch))
 pub live offered = @arcs.filter(it => it.outcome is :offered(_)).map(it => it.branch)
+
+pub live lanes =
+  Branch.all.map(branch => Lane { branch, ratings: parking.survey(@unparked, branch) })
+
+pub live spots = parking.either(@lanes[0].ratings, @lanes[1].ratings)
 
 pub live longest = reach.longest(@jet, @truck)
 pub live longest_in_still_air = reach.longest(@still_jet, @truck)

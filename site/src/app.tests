@@ -1,6 +1,6 @@
 // The tilts and distances in the page tests come from a separate, finer simulation.
 import test_tabs { css, open_tab }
-import ./reading { readout, text_of }
+import ./reading { number_in, readout, text_of }
 
 with test_tabs
 
@@ -51,4 +51,22 @@ test "strong gusts bring a warning, and no gusts bring no spread" {
   expect readout(tab, "arc-high").last() == "A gust can put it on the fuselage."
   tab.type("Gusts", "0")
   expect readout(tab, "arc-high") == ["49.2°", "Peaks at 25 m."]
+}
+
+test "the tape runs from the nozzle to the longest throw, and on to the one in still air" {
+  tab = open_tab("/")
+  expect tab.attribute(css(".tape"), "d") == "M150 20H655m0-6v12"
+  expect tab.attribute(css(".still"), "d") == "M655 20H765m0-6v12"
+}
+
+test "the shading begins where the longest throw just reaches, and the truck can be sent there" {
+  tab = open_tab("/")
+  expect number_in(tab, ".workable:first-of-type", "x") == 95.0
+
+  // Into 20 knots the longest throw is 40.5 m, so the first workable mark is at 20 m.
+  tab.type("Wind", "-20")
+  expect number_in(tab, ".workable:first-of-type", "x") == 195.0
+  tab.click("Drive 5 m to a workable spot")
+  expect text_of(tab, "aiming") == "Aiming at the fire, 40.0 m away"
+  expect text_of(tab, "verdict") == "Both arcs reach"
 }

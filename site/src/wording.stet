@@ -1,7 +1,8 @@
 // The sentences in which the page gives its answers.
 import ./rules/aiming { Branch, Outcome }
 import ./rules/gusts { Band }
-import ./rules/scene { Layout, Truck }
+import ./rules/parking { Rating, stretches, workable }
+import ./rules/scene { Aim, Layout, Truck }
 import ./rules/units { Meters, meters_per_second_in_a_knot }
 
 pub fn wind(tailwind: Int) -> Text {
@@ -63,4 +64,25 @@ fn overshoot(meters: F64) -> Text {
 pub fn against_still_air(gain: Meters) -> Text {
   if gain == 0 { return "The same as in still air." }
   "{gain.abs()} m {if gain < 0 { "shorter" } else { "longer" }} than in still air."
+}
+
+// The workable distances from the landing point, with a sentence for each side that has any.
+pub fn parking_distances(spots: [Rating], aim: Aim) -> List<Text> {
+  // Marks up to this one are to the left of the landing point, or right under it.
+  last_left = aim.x.units / 10
+  left = stretches(spots[..=last_left], workable)
+    .reversed()
+    .map(it => span(aim.x - Meters(it.last), aim.x - Meters(it.first)))
+  gap = Meters(last_left + 1) - aim.x
+  right = stretches(spots[last_left + 1..], workable)
+    .map(it => span(gap + Meters(it.first), gap + Meters(it.last)))
+
+  var sentences = List<Text>()
+  if not left.is_empty() { sentences.push("{left.join(", ")} m to its left.") }
+  if not right.is_empty() { sentences.push("{right.join(", ")} m to its right.") }
+  sentences
+}
+
+fn span(near: Meters, far: Meters) -> Text {
+  (if near == far { "{near}" } else { "{near}–{far}" }).replace(".0", "")
 }

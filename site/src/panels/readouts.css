@@ -27,8 +27,10 @@ section {
 h2 { color: var(--branch, var(--muted-foreground)); font-size: 0.875rem; }
 section strong { display: block; color: var(--branch, inherit); font-size: 1.75rem; line-height: 2.5rem; }
 section.withheld strong { color: var(--muted-foreground); font-size: 1.25rem; }
-p { font-size: 0.8125rem; }
+p { margin: 0; font-size: 0.8125rem; }
 p:not(.warning) { color: var(--muted-foreground); }
+p.distances { margin-top: 0.25rem; color: inherit; font-size: 0.9375rem; font-weight: 600; }
+button { height: auto; margin-top: 0.5rem; white-space: normal; }
 
 /* With a line of its own, a longer sentence can't push the picture down in the middle of a drag. */
 @media (max-width: 40rem) {

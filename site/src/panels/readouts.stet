@@ -2,6 +2,7 @@
 import icons { Icon }
 import ../answers { Answer }
 import ../drill
+import ../rules/parking
 import ../wording
 
 pub view Verdict() {
@@ -26,6 +27,7 @@ pub view Readouts() {
         )}
       </p>
     </section>
+    <ParkingReadout/>
     <section id="water">
       <h2>"Water available"</h2>
       <strong>"{answers.water_seconds} s"</strong>
@@ -48,6 +50,26 @@ view ArcReadout(answer: Answer) {
       if band.strikes is some(kind) {
         <p class="warning">"A gust can put it on the {kind.label}."</p>
       }
+    }
+  </section>
+}
+
+view ParkingReadout() {
+  layout = drill.current.layout
+
+  <section id="parking">
+    <h2>"Parking, from the landing point"</h2>
+    for sentence in wording.parking_distances(answers.spots, layout.aim) {
+      <p class="distances">{sentence}</p>
+    }
+    if parking.nearest_workable(answers.spots, layout.truck_at) is some(mark) {
+      if mark != layout.truck_at {
+        <button class="small" on.click={drill.change(it => it.layout.truck_at = mark)}>
+          "Drive {(mark - layout.truck_at).abs()} m to a workable spot"
+        </button>
+      }
+    } else {
+      <p class="distances">"It can't be reached from anywhere on this ground."</p>
     }
   </section>
 }

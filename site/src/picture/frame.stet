@@ -5,8 +5,8 @@ import ../rules/geometry { Point }
 // There's room for the truck beyond each end of the marks, and for the parking lanes below them.
 pub const left = -110.0
 pub const width = 1420.0
-pub const top = -380.0
-pub const height = 500.0
+pub const top = -390.0
+pub const height = 502.0
 
 pub fn units(centimeters: Int) -> F64 { F64(centimeters) / 10.0 }
 pub fn at_mark(meters: Int) -> F64 { F64(meters) * 10.0 }

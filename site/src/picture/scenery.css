@@ -3,7 +3,7 @@
 .sky { fill: url(#sky); }
 .hills { fill: light-dark(#dde6df, #263657); }
 .terminal { fill: light-dark(#cbd8d8, #1f2d4b); }
-.apron { fill: light-dark(#2b333f, #12171f); }
+.apron { fill: var(--apron); }
 .level { stroke: var(--ink); stroke-opacity: 0.16; stroke-dasharray: 2 7; }
 .height { fill: var(--ink); opacity: 0.7; font-size: 13px; }
 .tick { stroke: #8793a3; }

@@ -2,11 +2,16 @@
 import ../answers
 import ../drill
 import ./frame
+import ./markings { Legend, ParkingLanes, ReachTape }
 import ./pieces { Crosshair, FirePan, FireTruck, Structure }
 import ./scenery { Scenery }
 import ./streams { Stream }
 
 pub view Stage() {
+  <figure><Ground/><Legend/></figure>
+}
+
+view Ground() {
   live layout = drill.current.layout
   live arc = answers.arcs.filter_map(answer => answer.outcome.arc()).first()
 
@@ -17,6 +22,8 @@ pub view Stage() {
       aria-label="The training ground"
     >
       <Scenery wind={drill.current.weather.wind}/>
+      <ParkingLanes/>
+      <ReachTape/>
       for i, obstacle in @layout.obstacles key i { <Structure obstacle={obstacle}/> }
       <FirePan at={@layout.fire_at}/>
       for answer in answers.arcs { <Stream answer={answer}/> }

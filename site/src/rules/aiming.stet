@@ -2,7 +2,7 @@
 // it's offered, so the rules hold whatever the search does.
 import ./flight { Jet }
 import ./geometry { Point, squared_distance }
-import ./obstacles { Kind, clears, first_hit }
+import ./obstacles { Kind, clears, first_hit, until_stopped }
 import ./paths { covers, end_of, up_to }
 import ./scene { Scene }
 import ./units { Degrees }
@@ -71,7 +71,7 @@ fn judge(scene: Scene, tilt: Degrees) -> Outcome {
   if squared_distance(end_of(path), target) > hit_radius * hit_radius { return :out_of_range }
   if tilt < scene.truck.lowest_tilt or tilt > scene.truck.highest_tilt { return :past_limit(tilt) }
   if first_hit(path, scene.layout.obstacles) is some(hit) {
-    return :blocked(hit.kind, path[..=hit.step])
+    return :blocked(hit.kind, until_stopped(path, scene.layout.obstacles))
   }
 
   :offered(Arc { tilt, path })

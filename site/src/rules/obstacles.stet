@@ -64,3 +64,15 @@ pub fn first_hit(path: [Point], obstacles: [Obstacle]) -> Hit? {
 
   none
 }
+
+// The path as far as the surface of the first obstacle that it hits, to within a few centimeters.
+pub fn until_stopped(path: [Point], obstacles: [Obstacle]) -> List<Point> {
+  hit = first_hit(path, obstacles) else return path
+  var outside = path[hit.step - 1], beyond = path[hit.step]
+  for _ in 0..6 {
+    middle = Point { x: (outside.x + beyond.x) / 2, y: (outside.y + beyond.y) / 2 }
+    if first_hit([outside, middle], obstacles) is none { outside = middle } else { beyond = middle }
+  }
+
+  path[..hit.step] + [beyond]
+}

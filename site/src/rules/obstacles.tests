@@ -14,3 +14,8 @@ test "the first obstacle along the path is the one that's hit, whatever their or
 test "water can't pass through a fuselage's stand" {
   expect first_hit(level_path(100), yard[..1])?.kind == Kind.fuselage
 }
+
+test "a stream stops at the face of a fence" {
+  [_, _, end] = until_stopped(level_path(500), yard) else panic("it should have three points")
+  expect 1470 <= end.x <= 1486
+}

@@ -7,6 +7,8 @@ import ./scene { Layout, Scene }
 // From a gusty spot the arc is offered, but its gust band strikes something.
 pub type Rating = unworkable | gusty | clear
 
+pub const workable: List<Rating> = [:gusty, :clear]
+
 pub fn parked_at(scene: Scene, mark: Mark) -> Scene {
   Scene { ..scene, layout: Layout { ..scene.layout, truck_at: mark } }
 }
@@ -95,6 +97,6 @@ pub fn either(low: [Rating], high: [Rating]) -> List<Rating> {
 }
 
 pub fn nearest_workable(ratings: [Rating], from: Mark) -> Mark? {
-  workable = List.filled_by(ratings.size, mark => mark).filter(mark => ratings[mark] != :unworkable)
-  Mark.of(try workable.min_by(mark => (mark - from).abs()))
+  marks = List.filled_by(ratings.size, mark => mark).filter(mark => ratings[mark] != :unworkable)
+  Mark.of(try marks.min_by(mark => (mark - from).abs()))
 }

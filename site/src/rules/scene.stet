@@ -2,7 +2,7 @@
 import json { Json }
 import ./flight { Jet, Model }
 import ./geometry { Point }
-import ./obstacles { Mark, Obstacle }
+import ./obstacles { Mark, Obstacle, until_stopped }
 import ./units { Degrees, Meters }
 import ./water { Liters, LitersPerMinute }
 
@@ -76,4 +76,8 @@ pub fn Scene.jet_in(self, tailwind: Wind, gust: F64 = 0.0) -> Jet {
 pub fn Scene.stream(self, tilt: Degrees, gust: F64 = 0.0) -> List<Point> {
   (nozzle, facing) = (@layout.truck_at * 100, @layout.facing())
   @jet(gust).path(tilt).map(point => Point { x: nozzle + point.x * facing, y: point.y })
+}
+
+pub fn Scene.stream_until_stopped(self, tilt: Degrees, gust: F64 = 0.0) -> List<Point> {
+  until_stopped(@stream(tilt, gust), @layout.obstacles)
 }
