@@ -10,3 +10,22 @@ pub fn text_of(tab: BrowserTab, id: Str) -> Text { tab.texts(css("#{id}")).join(
 pub fn number_in(tab: BrowserTab, selector: Str, name: Str) -> F64? {
   (try tab.attribute(css(selector), name)).to_float()
 }
+
+// Points at a place on the training ground, given in meters.
+pub fn point_at(tab: BrowserTab, x: F64, y: F64) {
+  tab.point_at(css("#ground"), x * 10.0, y * -10.0)
+}
+
+// Starts a drag, and leaves the button down.
+pub fn pull(tab: BrowserTab, from: (F64, F64), to: (F64, F64)) {
+  point_at(tab, from.0, from.1)
+  tab.pointer_down()
+  point_at(tab, to.0, to.1)
+}
+
+pub fn drag(tab: BrowserTab, from: (F64, F64), to: (F64, F64)) {
+  pull(tab, from, to)
+  tab.pointer_up()
+}
+
+pub fn place_of(tab: BrowserTab, piece: Str) -> Text? { tab.attribute(piece, "aria-valuenow") }

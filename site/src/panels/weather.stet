@@ -14,7 +14,8 @@ pub view WeatherControls() {
       min="-40"
       max="40"
       value={@weather.wind}
-      on.input={drill.change(it => it.weather.wind = value)}
+      on.input={drill.preview(it => it.weather.wind = value)}
+      on.change={drill.settle()}
     />
   </label>
   <label class="slider">
@@ -25,7 +26,8 @@ pub view WeatherControls() {
       min="0"
       max="15"
       value={@weather.gust}
-      on.input={drill.change(it => it.weather.gust = value)}
+      on.input={drill.preview(it => it.weather.gust = value)}
+      on.change={drill.settle()}
     />
   </label>
 }

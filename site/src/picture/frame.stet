@@ -14,3 +14,9 @@ pub fn at_mark(meters: Int) -> F64 { F64(meters) * 10.0 }
 pub fn points(path: [Point]) -> Text {
   path.map(point => "{units(point.x)},{units(-point.y)}").join(" ")
 }
+
+// The distance on the ground that so many pixels cover. A pointer can go far outside the picture,
+// but nothing is more than 200 m from anything else.
+pub fn centimeters(pixels: F64, picture_pixels: F64) -> Int {
+  (pixels * width * 10.0 / picture_pixels).round().to_int_clamped(-20_000, 20_000)
+}

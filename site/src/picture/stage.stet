@@ -1,6 +1,7 @@
 // The training ground, seen from the side.
 import ../answers
 import ../drill
+import ./dragging { Movable }
 import ./frame
 import ./markings { Legend, ParkingLanes, ReachTape }
 import ./pieces { Crosshair, FirePan, FireTruck, Structure }
@@ -18,17 +19,29 @@ view Ground() {
   <div class="stage" id="stage">
     <svg
       viewBox="{frame.left} {frame.top} {frame.width} {frame.height}"
+      id="ground"
       role="group"
       aria-label="The training ground"
+      on.pointermove={dragging.follow(event)}
+      on.pointerup={dragging.put_down(event)}
+      on.pointercancel={dragging.cancel()}
     >
       <Scenery wind={drill.current.weather.wind}/>
       <ParkingLanes/>
       <ReachTape/>
-      for i, obstacle in @layout.obstacles key i { <Structure obstacle={obstacle}/> }
-      <FirePan at={@layout.fire_at}/>
+      for i, obstacle in @layout.obstacles key i {
+        <Movable piece={:obstacle(i)} label="Obstacle {i + 1}, {obstacle.kind.label}">
+          <Structure obstacle={obstacle}/>
+        </Movable>
+      }
+      <Movable piece={:fire} label="Fire"><FirePan at={@layout.fire_at}/></Movable>
       for answer in answers.arcs { <Stream answer={answer}/> }
-      <FireTruck scene={drill.current} tilt={@arc?.tilt else 0}/>
-      <Crosshair aim={@layout.aim} is_reached={@arc is not none}/>
+      <Movable piece={:truck} label="Truck">
+        <FireTruck scene={drill.current} tilt={@arc?.tilt else 0}/>
+      </Movable>
+      <Movable piece={:aim} label="Landing point">
+        <Crosshair aim={@layout.aim} is_reached={@arc is not none}/>
+      </Movable>
     </svg>
   </div>
 }

@@ -1,0 +1,86 @@
+import test_tabs { css, open_tab }
+import ./reading { drag, place_of, point_at, pull, readout, text_of }
+
+with test_tabs
+
+test "the truck moves by as much as it's dragged, and the arcs follow" {
+  tab = open_tab("/")
+  tab.type("Wind", "0")
+  drag(tab, (9.0, 2.0), (4.0, 9.0))
+  expect tab.texts(css(".tilt")) == ["16.6°", "59.6°"]
+  points = tab.attribute(css(".branch-high .arc"), "points") else ""
+  expect points.starts_with("100,-40 ")
+  (x, y) = (points.cut_last(' ').1 else "").cut(',')
+  expect (x.to_float() else 0.0).is_near(600.0, 0.2) and (y?.to_float() else 9.0).is_near(0.0, 0.2)
+}
+
+test "a fuselage that's dragged into the way blocks the low arc" {
+  tab = open_tab("/")
+  drag(tab, (70.0, 5.0), (50.0, 5.0))
+  expect readout(tab, "arc-low") == ["Blocked", "The fuselage is in the way."]
+  expect text_of(tab, "verdict") == "Only the high arc reaches"
+  expect tab.count(css(".branch-low .arc")) == 0 and tab.count(css(".branch-low .impact")) == 1
+}
+
+test "the landing point rests on the fuselage's skin, and snaps back onto the fire" {
+  tab = open_tab("/")
+  drag(tab, (60.0, 0.0), (70.0, 7.5))
+  expect text_of(tab, "aiming") == "Aiming 55.0 m away and 8.2 m up"
+  drag(tab, (70.0, 8.2), (61.3, 0.4))
+  expect text_of(tab, "aiming") == "Aiming at the fire, 45.0 m away"
+}
+
+test "the fire doesn't pick up the landing point in passing" {
+  tab = open_tab("/")
+  drag(tab, (60.0, 0.0), (52.0, 0.0))
+  pull(tab, (60.0, 4.0), (52.0, 4.0))
+  point_at(tab, 46.0, 4.0)
+  tab.pointer_up()
+  expect place_of(tab, "Fire") == "46"
+  expect text_of(tab, "aiming") == "Aiming at the ground, 37.0 m away"
+}
+
+test "a truck that's dropped on an obstacle is offered nothing" {
+  tab = open_tab("/")
+  drag(tab, (10.0, 2.0), (35.0, 2.0))
+  expect readout(tab, "arc-low")[0] == "No room" and tab.count(css(".arc")) == 0
+}
+
+test "Escape puts a piece back, and the rest of that drag does nothing" {
+  tab = open_tab("/")
+  pull(tab, (10.0, 2.0), (20.0, 2.0))
+  expect place_of(tab, "Truck") == "25"
+  tab.press("escape")
+  point_at(tab, 25.0, 2.0)
+  tab.pointer_up()
+  expect place_of(tab, "Truck") == "15"
+}
+
+test "on a phone a finger drags the truck, and an interrupted touch puts it back" {
+  tab = open_tab("/")
+  tab.resize(390, 800)
+  tab.finger_down(css("#ground"), 100.0, -20.0)
+  tab.finger_move(css("#ground"), 0.0, -20.0)
+  expect place_of(tab, "Truck") == "5"
+  tab.cancel_touch()
+  expect place_of(tab, "Truck") == "15"
+}
+
+test "a second finger can't take over or end a drag" {
+  tab = open_tab("/")
+  tab.finger_down(css("#ground"), 100.0, -20.0)
+  tab.finger_down(css("#ground"), 700.0, -50.0, finger: 2)
+  tab.finger_move(css("#ground"), 900.0, -50.0, finger: 2)
+  tab.finger_up(finger: 2)
+  tab.finger_move(css("#ground"), 200.0, -20.0)
+  tab.finger_up()
+  expect place_of(tab, "Truck") == "25" and place_of(tab, "Obstacle 1, fuselage") == "70"
+}
+
+test "the arrow keys move a piece, and Shift moves it further" {
+  tab = open_tab("/")
+  tab.press_in("Truck", "shift+right")
+  tab.press_in("Landing point", "left")
+  tab.press_in("Landing point", "up")
+  expect text_of(tab, "aiming") == "Aiming 39.0 m away and 1.0 m up"
+}

@@ -1,0 +1,4 @@
+.movable { cursor: grab; outline: none; touch-action: none; }
+.movable:hover, .held { --grip-fill: light-dark(#0b6fc21c, #ffffff1c); }
+.movable:focus-visible { --grip-edge: #2f95ea; }
+.held { cursor: grabbing; }

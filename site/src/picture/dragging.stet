@@ -1,0 +1,90 @@
+// Picking up the pieces, by pointer or by keyboard.
+import page
+import ../drill
+import ../rules/geometry { Point }
+import ../rules/placing { Piece, position, put, snapped }
+import ./frame
+
+// A press that moves less than this many pixels is a click, and moves nothing.
+const slack = 3.0
+
+// `start` is where the piece was, and `press` is the event that picked it up.
+data Hold { piece: Piece, start: Point, press: Press, has_moved: Bool = false }
+data Press { pointer: Int, x: F64, y: F64 }
+
+var hold: Hold? = none
+
+pub live is_holding = @hold is not none
+
+fn pick_up(piece: Piece, event: PointerEvent) {
+  if event.button != 0 or @is_holding { return }
+  ground = page.rect("#ground") else return
+  press = Press { pointer: event.id, x: event.client_x - ground.x, y: event.client_y - ground.y }
+  @hold = Hold { piece, start: position(drill.current.layout, piece), press }
+}
+
+// The event has to come from the whole picture, whose width gives the scale.
+pub fn follow(event: PointerEvent) {
+  held = @hold else return
+  (across, up) = (event.x - held.press.x, held.press.y - event.y)
+  if event.id != held.press.pointer or (not held.has_moved and across.hypot(up) < slack) { return }
+  @hold = Hold { ..held, has_moved: true }
+
+  point = Point {
+    x: held.start.x + frame.centimeters(across, event.width),
+    y: held.start.y + frame.centimeters(up, event.width),
+  }
+
+  // Each move starts afresh, or the fire would pick up the landing point as it passed over it.
+  drill.abandon()
+  drill.preview(it => {
+    place = if held.piece == :aim { snapped(it.layout, point) } else { point }
+    put(edit it.layout, held.piece, place)
+  })
+}
+
+pub fn put_down(event: PointerEvent) {
+  if @hold?.press.pointer != event.id { return }
+  @hold = none
+  drill.settle()
+}
+
+pub fn cancel() {
+  if @hold.take() is not none { drill.abandon() }
+}
+
+fn nudge(piece: Piece, event: KeyEvent) {
+  if event.alt or event.ctrl or event.meta or @is_holding { return }
+  step = if event.shift { 500 } else { 100 }
+  (across, up) = match event.key {
+    "ArrowLeft" => (-step, 0)
+    "ArrowRight" => (step, 0)
+    "ArrowUp" => (0, step)
+    "ArrowDown" => (0, -step)
+    else => return
+  }
+
+  event.prevent_default()
+  from = position(drill.current.layout, piece)
+  drill.change(it => put(edit it.layout, piece, Point { x: from.x + across, y: from.y + up }))
+}
+
+// A browser may ignore `touch-action` inside an SVG, so this prevents the touch from scrolling.
+pub view Movable(piece: Piece, label: Str, children: view()) {
+  <g
+    class="movable"
+    class.held={@hold?.piece == piece}
+    tabindex="0"
+    role="slider"
+    aria-label={label}
+    aria-valuemin="0"
+    aria-valuemax="120"
+    aria-valuenow={F64(position(drill.current.layout, piece).x) / 100.0}
+    on.pointerdown={pick_up(piece, event)}
+    on.pointermove={}
+    on.touchstart.prevent={}
+    on.keydown={nudge(piece, event)}
+  >
+    children()
+  </g>
+}
