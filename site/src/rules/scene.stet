@@ -22,7 +22,7 @@ pub data Truck is Json {
   flow: LitersPerMinute = 2800,
 }
 
-pub type Wind = Int where -40 <= it <= 40
+pub type Wind = Int where -40 <= it <= 40, "Enter whole knots, from -40 to 40."
 pub type Gust = Int where 0 <= it <= 15
 
 // In knots. A positive wind blows to the right, and gusts vary it by `gust` either way.
