@@ -32,3 +32,8 @@ h1 { font-size: 1.5rem; }
 @media (prefers-reduced-motion: reduce) {
   svg * { animation: none !important; }
 }
+
+@media (max-width: 40rem) {
+  .lessons { display: grid; flex: 1; grid-template-columns: 1fr 1fr; height: auto; }
+  main > header > .row { flex: 1; }
+}

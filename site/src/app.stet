@@ -1,10 +1,31 @@
+import widgets/shortcuts { Command }
+import widgets/tooltips { Tooltips }
+import ./drill
 import ./panels/readouts { Readouts, Verdict }
+import ./panels/toolbar { Toolbar }
 import ./panels/weather { WeatherControls }
 import ./picture/dragging
 import ./picture/stage { Stage }
 
+type Shortcut = undo | redo
+
+const commands: List<Command<Shortcut>> = [
+  Command { id: :undo, label: "Undo", keys: "mod+z" },
+  Command { id: :redo, label: "Redo", keys: "mod+shift+z" },
+]
+
+var listener = shortcuts.Listener()
+
+fn press(event: KeyEvent) {
+  if event.key == "Escape" { dragging.cancel() }
+  match @listener.press(event, commands) else return {
+    :undo => drill.step_back()
+    :redo => drill.step_forward()
+  }
+}
+
 view Page() {
-  <main on.keydown.escape={dragging.cancel()}>
+  <main on.keydown={press(event)}>
     <header class="row">
       <hgroup>
         <h1>"Water Stream Reach"</h1>
@@ -12,10 +33,12 @@ view Page() {
           "Drag the crosshair, the truck or the fuselage, and see what the wind does to the stream."
         </p>
       </hgroup>
+      <Toolbar/>
     </header>
     <Verdict/>
     <Stage/>
     <div class="controls"><WeatherControls/></div>
     <Readouts/>
+    <Tooltips/>
   </main>
 }

@@ -1,19 +1,73 @@
-// The scene that's on the page, and the only ways to change it.
-import ./rules/lessons
+// The drill that's on the page, and the only ways to change it. It's saved in the browser.
+import json { Json }
+import storage
+import extra/undo { History }
+import ./rules/fitting { Throw }
+import ./rules/lessons { first_scene, sample_throws }
 import ./rules/scene { Scene }
 
-// `current` runs ahead of `settled` while something is being dragged.
-var settled = lessons.first_scene()
-pub var current = lessons.first_scene()
+data Drill is Json { scene: Scene, throws: List<Throw> }
 
-// Shows a change that's still under way. It ends with `settle` or `abandon`.
-pub fn preview(make_change: fn(edit Scene)) { make_change(edit @current) }
+live saved = storage.slot(
+  "drill",
+  Drill { scene: first_scene(), throws: sample_throws },
+  on.outside_change: follow_other_tab(),
+)
 
-pub fn settle() { @settled = @current }
+var history = History<Drill>.new()
 
-pub fn abandon() { @current = @settled }
+// The scene in the middle of a drag, which is neither saved nor a step to undo.
+var draft: Scene? = none
+
+// This counts the changes, so that a drag can tell when the ground has changed under it.
+pub var revision = 0
+
+pub live current = @draft else @saved.value.scene
+pub live throws = @saved.value.throws
+pub live can_undo = @history.can_undo()
+pub live can_redo = @history.can_redo()
+
+// Shows a change to the saved scene, in place of any earlier preview, until `settle` or `abandon`.
+pub fn preview(make_change: fn(edit Scene)) {
+  var scene = @saved.value.scene
+  make_change(edit scene)
+  @draft = scene
+}
+
+pub fn settle() { record(Drill { scene: @current, throws: @throws }) }
+
+pub fn abandon() { @draft = none }
 
 pub fn change(make_change: fn(edit Scene)) {
   preview(make_change)
   settle()
+}
+
+pub fn step_back() {
+  var drill = copy @saved.value
+  if @history.undo(edit drill) { save(drill) }
+}
+
+pub fn step_forward() {
+  var drill = copy @saved.value
+  if @history.redo(edit drill) { save(drill) }
+}
+
+fn record(drill: Drill) {
+  if drill == @saved.value { return abandon() }
+  @history.record(@saved.value)
+  save(drill)
+}
+
+fn save(drill: Drill) {
+  @saved.set(drill)
+  @revision += 1
+  abandon()
+}
+
+// The history goes, since Undo would erase the other tab's work.
+fn follow_other_tab() {
+  @history.clear()
+  @revision += 1
+  abandon()
 }

@@ -9,18 +9,25 @@ import ./frame
 const slack = 3.0
 
 // `start` is where the piece was, and `press` is the event that picked it up.
-data Hold { piece: Piece, start: Point, press: Press, has_moved: Bool = false }
+data Hold { piece: Piece, start: Point, press: Press, revision: Int, has_moved: Bool = false }
 data Press { pointer: Int, x: F64, y: F64 }
 
-var hold: Hold? = none
+var last_hold: Hold? = none
 
-pub live is_holding = @hold is not none
+// Any other change ends a drag, since it may have taken the piece away.
+live hold = if @last_hold?.revision == drill.revision { @last_hold } else { none }
+live is_holding = @hold is not none
 
 fn pick_up(piece: Piece, event: PointerEvent) {
   if event.button != 0 or @is_holding { return }
   ground = page.rect("#ground") else return
   press = Press { pointer: event.id, x: event.client_x - ground.x, y: event.client_y - ground.y }
-  @hold = Hold { piece, start: position(drill.current.layout, piece), press }
+  @last_hold = Hold {
+    piece,
+    start: position(drill.current.layout, piece),
+    press,
+    revision: drill.revision,
+  }
 }
 
 // The event has to come from the whole picture, whose width gives the scale.
@@ -28,15 +35,13 @@ pub fn follow(event: PointerEvent) {
   held = @hold else return
   (across, up) = (event.x - held.press.x, held.press.y - event.y)
   if event.id != held.press.pointer or (not held.has_moved and across.hypot(up) < slack) { return }
-  @hold = Hold { ..held, has_moved: true }
+  @last_hold = Hold { ..held, has_moved: true }
 
   point = Point {
     x: held.start.x + frame.centimeters(across, event.width),
     y: held.start.y + frame.centimeters(up, event.width),
   }
 
-  // Each move starts afresh, or the fire would pick up the landing point as it passed over it.
-  drill.abandon()
   drill.preview(it => {
     place = if held.piece == :aim { snapped(it.layout, point) } else { point }
     put(edit it.layout, held.piece, place)
@@ -45,12 +50,13 @@ pub fn follow(event: PointerEvent) {
 
 pub fn put_down(event: PointerEvent) {
   if @hold?.press.pointer != event.id { return }
-  @hold = none
+  @last_hold = none
   drill.settle()
 }
 
 pub fn cancel() {
-  if @hold.take() is not none { drill.abandon() }
+  if @is_holding { drill.abandon() }
+  @last_hold = none
 }
 
 fn nudge(piece: Piece, event: KeyEvent) {

@@ -1,0 +1,61 @@
+import test_tabs { css, open_tab, wait }
+import ./reading { drag, place_of, point_at, pull, text_of }
+
+with test_tabs
+
+test "a whole drag is one step to undo, and a click is none" {
+  tab = open_tab("/")
+  drag(tab, (10.0, 2.0), (10.1, 2.0))
+  expect tab.is_disabled("Undo")
+  pull(tab, (10.0, 2.0), (15.0, 2.0))
+  point_at(tab, 20.0, 2.0)
+  tab.pointer_up()
+  tab.press("ctrl+z")
+  expect place_of(tab, "Truck") == "15" and tab.is_disabled("Undo")
+  tab.click("Redo")
+  expect place_of(tab, "Truck") == "25"
+}
+
+test "a lesson sets the ground and the weather, and can be undone" {
+  tab = open_tab("/")
+  tab.click("Get upwind")
+  expect tab.value("Wind") == "-22" and text_of(tab, "verdict") == "Unreachable from here"
+  tab.click("Undo")
+  expect tab.value("Wind") == "-10" and text_of(tab, "verdict") == "Both arcs reach"
+}
+
+test "the drill outlasts a reload" {
+  tab = open_tab("/")
+  tab.press_in("Truck", "right")
+  tab.type("Wind", "7")
+  tab.reload()
+  expect tab.value("Wind") == "7" and place_of(tab, "Truck") == "16"
+}
+
+test "a saved drill with an impossible value gives way to the first lesson" {
+  tab = open_tab("/")
+  tab.click("Get upwind")
+  tab.store(:local, "drill", (tab.stored(:local, "drill") else "").replace("2800", "0"))
+  tab.reload()
+  expect text_of(tab, "verdict") == "Both arcs reach"
+}
+
+test "a drag ends if another tab takes its obstacle away" {
+  (tab, other) = (open_tab("/"), open_tab("/"))
+  tab.press_in("Truck", "right")
+  pull(tab, (38.0, 1.0), (42.0, 1.0))
+  other.click("Over the fuselage")
+  wait(1s)
+  point_at(tab, 45.0, 1.0)
+  tab.pointer_up()
+  expect tab.count(css(".kind-container")) == 0 and place_of(tab, "Obstacle 1, fuselage") == "52"
+  expect tab.is_disabled("Undo")
+}
+
+test "the page still works when the browser won't save" {
+  tab = open_tab("/")
+  tab.set_storage_full(true)
+  tab.press_in("Truck", "right")
+  tab.press_in("Truck", "right")
+  expect place_of(tab, "Truck") == "17"
+}
