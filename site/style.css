@@ -26,6 +26,9 @@ h1 { font-size: 1.5rem; }
 .controls { display: flex; flex-wrap: wrap; align-items: center; gap: 0.75rem 2rem; }
 .controls > * { flex: 1 1 15rem; }
 
+.fields { display: grid; grid-template-columns: repeat(auto-fit, minmax(8rem, 1fr)); align-items: start; gap: 1rem; }
+.fields input { width: 100%; min-width: 0; }
+
 .slider > span { display: flex; justify-content: space-between; font-variant-numeric: tabular-nums; }
 .slider input { width: 100%; }
 

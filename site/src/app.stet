@@ -1,6 +1,7 @@
 import widgets/shortcuts { Command }
 import widgets/tooltips { Tooltips }
 import ./drill
+import ./panels/desk { Desk }
 import ./panels/readouts { Readouts, Verdict }
 import ./panels/toolbar { Toolbar }
 import ./panels/weather { WeatherControls }
@@ -39,6 +40,7 @@ view Page() {
     <Stage/>
     <div class="controls"><WeatherControls/></div>
     <Readouts/>
+    <Desk/>
     <Tooltips/>
   </main>
 }

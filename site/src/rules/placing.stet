@@ -1,7 +1,7 @@
 // Moving the pieces about the training ground.
 import ./geometry { Block, Disc, Point, squared_distance }
-import ./obstacles { Mark, ground_length }
-import ./scene { Aim, Layout }
+import ./obstacles { Kind, Mark, Obstacle, ground_length }
+import ./scene { Aim, Layout, pan_radius }
 import ./units { Meters }
 
 // These are in centimeters.
@@ -75,4 +75,18 @@ fn out_of_disc(disc: Disc, point: Point) -> Point {
     x: disc.center.x + (F64(radius) * angle.cos()).round().to_int_clamped(),
     y: disc.center.y + (F64(radius) * angle.sin()).round().to_int_clamped(),
   }
+}
+
+// Stands a new obstacle on open ground, as near as it can to halfway along the stream.
+pub fn add_obstacle(edit layout: Layout, kind: Kind) {
+  halfway = (layout.truck_at + layout.aim.x.units / 10) / 2
+  choices = List.filled_by(ground_length + 1, at => Obstacle { kind, at })
+  best = choices.min_by(it => (is_crowded(layout, it), (it.at - halfway).abs()))
+  layout.obstacles.push(best else panic("the ground has no marks"))
+}
+
+fn is_crowded(layout: Layout, obstacle: Obstacle) -> Bool {
+  not Layout { ..layout, obstacles: [obstacle] }.has_room_for_truck()
+    or (obstacle.at - layout.fire_at).abs() * 100 < obstacle.kind.width / 2 + pan_radius
+    or layout.obstacles.any(it => it.left() <= obstacle.right() and obstacle.left() <= it.right())
 }

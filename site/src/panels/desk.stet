@@ -1,0 +1,31 @@
+// Where an instructor sets things up.
+import widgets/tabs
+import ./ground { ObstacleEditor }
+import ./truck { TruckEditor }
+
+table Topic | title: Str {
+  truck     | "Truck setup"
+  obstacles | "Obstacles"
+}
+
+pub view Desk() {
+  var topic = Topic.truck
+
+  <section class="card stack" aria-label="For the instructor">
+    <tabs.Tabs
+      id="desk"
+      aria-label="Settings"
+      items={Topic.all}
+      selected={@topic}
+      on.select={@topic = value}
+    >
+      view label(tab) { {tab.title} }
+    </tabs.Tabs>
+    <tabs.Panel id="desk" class="stack">
+      match @topic {
+        :truck => <TruckEditor/>
+        :obstacles => <ObstacleEditor/>
+      }
+    </tabs.Panel>
+  </section>
+}

@@ -1,0 +1,66 @@
+import test_tabs { BrowserTab, css, open_tab }
+import ./reading { number_in, place_of, readout, text_of }
+
+with test_tabs
+
+fn enter(tab: BrowserTab, id: Str, text: Str) {
+  tab.type(css("#{id}"), text)
+  tab.press("enter")
+}
+
+test "the water time follows the tank and the flow, and is rounded down" {
+  tab = open_tab("/")
+  tab.click("Truck setup")
+  enter(tab, "flow", "3000")
+  expect readout(tab, "water")[0] == "120 s"
+  enter(tab, "tank", "5999")
+  expect readout(tab, "water")[0] == "119 s"
+}
+
+test "a flow that makes no sense changes nothing" {
+  tab = open_tab("/")
+  tab.click("Truck setup")
+  for text in ["0", "", "lots", "-5"] {
+    enter(tab, "flow", text)
+    expect readout(tab, "water")[0] == "128 s"
+  }
+}
+
+test "tighter tilt limits withdraw the arcs, and the parking with them" {
+  tab = open_tab("/")
+  expect readout(tab, "parking") == ["25–50 m to its left.", "50–60 m to its right."]
+  tab.click("Truck setup")
+  enter(tab, "highest-tilt", "45")
+  expect readout(tab, "arc-high") == ["Too steep", "It needs 49.2°, and the nozzle stops at 45.0°."]
+
+  // At 45° the stream goes over 47 m, which leaves the high arc only the marks from 10 to 12.
+  expect number_in(tab, ".branch-high .clear", "x") == 95.0
+  expect number_in(tab, ".branch-high .clear", "width") == 30.0
+  expect number_in(tab, ".branch-low .clear", "width") == 260.0
+
+  enter(tab, "highest-tilt", "0")
+  enter(tab, "lowest-tilt", "0")
+  expect readout(tab, "parking") == ["It can't be reached from anywhere on this ground."]
+}
+
+test "the stream starts at the nozzle's height" {
+  tab = open_tab("/")
+  tab.click("Truck setup")
+  enter(tab, "nozzle-height", "12.5")
+  expect tab.attribute(css(".branch-low .arc"), "points")?.starts_with("150,-125 ") == true
+}
+
+test "new obstacles stand apart in the stream's way, and all can be removed" {
+  tab = open_tab("/")
+  tab.click("Obstacles")
+  tab.click("Remove obstacle 2")
+  tab.click("Add a drill tower")
+  tab.click("Add a drill tower")
+  expect place_of(tab, "Obstacle 2, drill tower") == "37"
+  expect tab.texts(css("#obstacles small"))
+    == ["8 m tall, at the 70 m mark", "14 m tall, at the 37 m mark", "14 m tall, at the 31 m mark"]
+  expect readout(tab, "arc-low") == ["Blocked", "The drill tower is in the way."]
+  for _ in 0..3 { tab.click("Remove obstacle 1") }
+  expect tab.is_visible("The ground is clear. Add something to throw over.")
+  expect text_of(tab, "verdict") == "Both arcs reach"
+}
