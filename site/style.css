@@ -29,6 +29,15 @@ h1 { font-size: 1.5rem; }
 .fields { display: grid; grid-template-columns: repeat(auto-fit, minmax(8rem, 1fr)); align-items: start; gap: 1rem; }
 .fields input { width: 100%; min-width: 0; }
 
+.calibration { display: grid; grid-template-columns: minmax(0, 4fr) minmax(0, 3fr); gap: 1.5rem 2.5rem; align-items: start; }
+.calibration h2 { font-size: 1rem; }
+.throw-form { max-width: none; gap: 0.5rem; }
+.throw-form button { align-self: end; }
+
+@media (max-width: 64rem) {
+  .calibration { grid-template-columns: minmax(0, 1fr); }
+}
+
 .slider > span { display: flex; justify-content: space-between; font-variant-numeric: tabular-nums; }
 .slider input { width: 100%; }
 

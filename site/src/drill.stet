@@ -43,6 +43,12 @@ pub fn change(make_change: fn(edit Scene)) {
   settle()
 }
 
+pub fn add_throw(throw: Throw) { record(Drill { scene: @current, throws: @throws + [throw] }) }
+
+pub fn remove_throw(index: Size) {
+  record(Drill { scene: @current, throws: @throws[..index] + @throws[index + 1..] })
+}
+
 pub fn step_back() {
   var drill = copy @saved.value
   if @history.undo(edit drill) { save(drill) }

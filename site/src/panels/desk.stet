@@ -1,15 +1,17 @@
 // Where an instructor sets things up.
 import widgets/tabs
+import ./calibration { Calibration }
 import ./ground { ObstacleEditor }
 import ./truck { TruckEditor }
 
 table Topic | title: Str {
+  model     | "Fit the model"
   truck     | "Truck setup"
   obstacles | "Obstacles"
 }
 
 pub view Desk() {
-  var topic = Topic.truck
+  var topic = Topic.model
 
   <section class="card stack" aria-label="For the instructor">
     <tabs.Tabs
@@ -23,6 +25,7 @@ pub view Desk() {
     </tabs.Tabs>
     <tabs.Panel id="desk" class="stack">
       match @topic {
+        :model => <Calibration/>
         :truck => <TruckEditor/>
         :obstacles => <ObstacleEditor/>
       }

@@ -1,0 +1,66 @@
+import test_tabs { BrowserTab, css, open_tab }
+import ./reading { readout, text_of }
+
+with test_tabs
+
+fn add_throw(tab: BrowserTab, tilt: Str, tailwind: Str, distance: Str) {
+  tab.type("Throw's tilt (°)", tilt)
+  tab.type("Its tailwind (kt)", tailwind)
+  tab.type("Its distance (m)", distance)
+  tab.click("Add throw")
+}
+
+fn column(tab: BrowserTab, number: Int) -> List<Text> { tab.texts(css("td:nth-child({number})")) }
+
+test "the table compares each throw with the model" {
+  tab = open_tab("/")
+  expect column(tab, 4) == ["41.4", "57.9", "59.7", "49.9", "48.2"]
+  expect column(tab, 5) == ["41.7", "57.4", "60.2", "49.6", "48.3"]
+  expect column(tab, 6) == ["0.3", "-0.5", "0.5", "-0.3", "0.1"]
+  expect text_of(tab, "fit") == "Typical error 0.4 m. This is the fitted model."
+}
+
+test "an instructor replaces the throws, and the fit changes the reach" {
+  tab = open_tab("/")
+  for _ in 0..5 { tab.click("Remove throw 1") }
+  expect tab.is_visible("No throws yet.") and tab.is_disabled("Fit to the throws")
+
+  // These are the throws of a stream at 28 m/s with 2% drag.
+  add_throw(tab, "3", "0", "24.3")
+  expect text_of(tab, "fit") == "A fit needs two throws at different tilts or winds."
+  add_throw(tab, "29", "-15", "28.3")
+  add_throw(tab, "46", "10", "51.0")
+  expect readout(tab, "reach")[0] == "50.5 m"
+  tab.click("Fit to the throws")
+  expect text_of(tab, "speed") == "28.0 m/s" and text_of(tab, "drag") == "2.00% a meter"
+  expect readout(tab, "reach")[0] == "32.5 m"
+}
+
+test "the sliders change the model by hand, and a fit brings it back" {
+  tab = open_tab("/")
+  tab.type("Nozzle speed", "28")
+  tab.type("Drag", "0.02")
+  expect readout(tab, "reach")[0] == "32.5 m"
+  expect text_of(tab, "fit").ends_with("This isn't the fitted model.")
+  tab.click("Fit to the throws")
+  expect readout(tab, "reach")[0] == "50.5 m"
+}
+
+test "a throw that's half filled or impossible isn't added, and a good one is added once" {
+  tab = open_tab("/")
+  add_throw(tab, "30", "0", "")
+  add_throw(tab, "95", "0", "20")
+  expect column(tab, 4).size == 5
+  add_throw(tab, "30", "0", "60")
+  tab.click("Add throw")
+  expect column(tab, 4).size == 6
+}
+
+test "the right throw is removed from a sorted table, and Undo brings it back" {
+  tab = open_tab("/")
+  tab.click(css("th button", text: "Measured (m)"))
+  tab.click("Remove throw 5")
+  expect column(tab, 4) == ["41.4", "49.9", "57.9", "59.7"]
+  tab.click("Undo")
+  expect column(tab, 4) == ["41.4", "48.2", "49.9", "57.9", "59.7"]
+}
