@@ -1,5 +1,5 @@
 import test_tabs { BrowserTab, css, open_tab }
-import ./reading { readout, text_of }
+import ./reading { number_in, readout, text_of }
 
 with test_tabs
 
@@ -63,4 +63,18 @@ test "the right throw is removed from a sorted table, and Undo brings it back" {
   expect column(tab, 4) == ["41.4", "49.9", "57.9", "59.7"]
   tab.click("Undo")
   expect column(tab, 4) == ["41.4", "48.2", "49.9", "57.9", "59.7"]
+}
+
+test "the chart has a dot for each throw, and a curve for each wind" {
+  tab = open_tab("/")
+  expect tab.count(css("#chart circle")) == 5
+  expect tab.texts(css("#chart .name")) == ["still air", "12 kt headwind"]
+  expect tab.texts(css("#chart .distance")).last() == "80 m"
+
+  // 30° is a third of the way from 46 to 500, and 48.2 of 80 m is 120.5 of the 200 units up.
+  expect number_in(tab, ".series-1 circle", "cx")?.round_to(1) == 197.3
+  expect number_in(tab, ".series-1 circle", "cy")?.round_to(1) == 97.5
+
+  // The name sits 9 units above the curve's peak, which is at 61.5 m.
+  expect number_in(tab, ".series-0 .name", "y")?.round() == 55.0
 }

@@ -3,6 +3,7 @@ import ../drill
 import ../rules/fitting { best_fit, is_strained, typical_error }
 import ../rules/flight { highest_drag, highest_speed, lowest_drag, lowest_speed }
 import ../rules/lessons { sample_throws }
+import ./fit_chart { FitChart }
 import ./throws { ThrowForm, ThrowTable }
 
 pub view Calibration() {
@@ -19,6 +20,7 @@ pub view Calibration() {
     </div>
     <div class="stack">
       <h2>"Air resistance model"</h2>
+      <FitChart model={drill.current.model} throws={drill.throws}/>
       <ModelSliders/>
       <Fit/>
     </div>
