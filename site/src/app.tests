@@ -24,7 +24,11 @@ test "the readouts give each arc, the longest throw and the water" {
   expect readout(tab, "reach") == ["50.5 m", "11.0 m shorter than in still air."]
 
   // The tank really lasts 128.57 seconds.
-  expect readout(tab, "water") == ["128 s", "From 6,000 L at 2,800 L/min."]
+  expect readout(tab, "water") == [
+    "128 s",
+    "From 6,000 L at 2,800 L/min.",
+    "The practice fire goes out after 8 s of direct hits.",
+  ]
 }
 
 test "a target that's out of range is labeled in the picture and in words" {

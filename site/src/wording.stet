@@ -1,5 +1,6 @@
 // The sentences in which the page gives its answers.
 import ./rules/aiming { Branch, Outcome }
+import ./rules/attack { Attack }
 import ./rules/gusts { Band }
 import ./rules/parking { Rating, stretches, workable }
 import ./rules/scene { Aim, Layout, Truck }
@@ -85,4 +86,20 @@ pub fn parking_distances(spots: [Rating], aim: Aim) -> List<Text> {
 
 fn span(near: Meters, far: Meters) -> Text {
   (if near == far { "{near}" } else { "{near}–{far}" }).replace(".0", "")
+}
+
+pub fn attack_report(attack: Attack, truck: Truck, is_open: Bool) -> Text {
+  if is_open {
+    return "Spraying, with {attack.seconds_left(truck.tank, truck.flow)} s left."
+  }
+
+  ending = if attack.is_fire_out() {
+    "Fire out"
+  } else if attack.ms_left(truck.tank, truck.flow) == 0 {
+    "Tank empty"
+  } else {
+    "Stopped"
+  }
+
+  "{ending} after {attack.elapsed_ms / 1000} s and {attack.liters_used().with_commas()} L."
 }

@@ -29,8 +29,10 @@ section strong { display: block; color: var(--branch, inherit); font-size: 1.75r
 section.withheld strong { color: var(--muted-foreground); font-size: 1.25rem; }
 p { margin: 0; font-size: 0.8125rem; }
 p:not(.warning) { color: var(--muted-foreground); }
-p.distances { margin-top: 0.25rem; color: inherit; font-size: 0.9375rem; font-weight: 600; }
-button { height: auto; margin-top: 0.5rem; white-space: normal; }
+p.notable { margin-top: 0.25rem; color: inherit; font-size: 0.9375rem; font-weight: 600; }
+#parking button { height: auto; margin-top: 0.5rem; white-space: normal; }
+.headline { display: flex; flex-wrap: wrap; align-items: center; justify-content: space-between; }
+.spray { background: var(--branch); color: var(--paper); }
 
 /* With a line of its own, a longer sentence can't push the picture down in the middle of a drag. */
 @media (max-width: 40rem) {

@@ -2,6 +2,9 @@
 import icons { Icon }
 import ../answers { Answer }
 import ../drill
+import ../nozzle
+import ../rules/aiming { Branch }
+import ../rules/attack { seconds_to_put_out }
 import ../rules/parking
 import ../wording
 
@@ -32,6 +35,7 @@ pub view Readouts() {
       <h2>"Water available"</h2>
       <strong>"{answers.water_seconds} s"</strong>
       <p>"From {@truck.tank.with_commas()} L at {@truck.flow.with_commas()} L/min."</p>
+      <AttackReport/>
     </section>
   </div>
 }
@@ -43,7 +47,10 @@ view ArcReadout(answer: Answer) {
     class.withheld={answer.outcome is not :offered(_)}
   >
     <h2>{answer.branch.label}</h2>
-    <strong>{wording.headline(answer.outcome)}</strong>
+    <div class="headline">
+      <strong>{wording.headline(answer.outcome)}</strong>
+      if answer.outcome is :offered(_) { <SprayButton branch={answer.branch}/> }
+    </div>
     <p>{wording.explanation(answer.outcome, drill.current.truck)}</p>
     if answer.band is some(band) and drill.current.weather.gust > 0 {
       <p>{wording.gust_spread(band)}</p>
@@ -54,13 +61,36 @@ view ArcReadout(answer: Answer) {
   </section>
 }
 
+view SprayButton(branch: Branch) {
+  live is_open = nozzle.open_on == branch
+  live verb = if @is_open { "Stop" } else { "Spray" }
+
+  <button
+    class="small spray"
+    aria-label="{@verb} the {branch.name} arc"
+    on.click={if @is_open { nozzle.close() } else { nozzle.open(branch) }}
+  >
+    <Icon name={if @is_open { icons.square } else { icons.droplets }}/>{@verb}
+  </button>
+}
+
+view AttackReport() {
+  if nozzle.shown is some(shown) {
+    <p id="attack" class="notable">
+      {wording.attack_report(shown, drill.current.truck, nozzle.open_on is not none)}
+    </p>
+  } else {
+    <p>"The practice fire goes out after {seconds_to_put_out} s of direct hits."</p>
+  }
+}
+
 view ParkingReadout() {
   layout = drill.current.layout
 
   <section id="parking">
     <h2>"Parking, from the landing point"</h2>
     for sentence in wording.parking_distances(answers.spots, layout.aim) {
-      <p class="distances">{sentence}</p>
+      <p class="notable">{sentence}</p>
     }
     if parking.nearest_workable(answers.spots, layout.truck_at) is some(mark) {
       if mark != layout.truck_at {
@@ -69,7 +99,7 @@ view ParkingReadout() {
         </button>
       }
     } else {
-      <p class="distances">"It can't be reached from anywhere on this ground."</p>
+      <p class="notable">"It can't be reached from anywhere on this ground."</p>
     }
   </section>
 }

@@ -80,24 +80,28 @@ view Hull(disc: Disc) {
   </g>
 }
 
-pub view FirePan(at: Mark) {
+pub view FirePan(at: Mark, size: F64) {
   radius = frame.units(pan_radius)
 
   <g transform="translate({at_mark(at)} 0)">
     <rect class="grip" x="-26" y="-56" width="52" height="62" rx="8"/>
-    <g class="flames">
-      <path
-        class="flame"
-        fill="#f2592a"
-        d="M-18-3C-24-16-14-21-14-33C-9-29-7-26-6-22C-7-34 1-38 1-50C10-40 11-32 9-23C13-25 15-28 15-32C21-21 22-12 18-3Z"
-      />
-      <path
-        class="flame core"
-        fill="#ffc93c"
-        d="M-11-3C-14-11-8-14-7-19L-3-14C-3-21 0-25 2-30C7-22 14-13 11-3Z"
-      />
-    </g>
+    if size > 0.0 { <Flames size={size}/> }
     <rect fill="#66707d" x={-radius} y="-3" width={radius * 2.0} height="4" rx="1"/>
+  </g>
+}
+
+view Flames(size: F64) {
+  <g class="flames" transform="scale({0.25 + 0.75 * size})">
+    <path
+      class="flame"
+      fill="#f2592a"
+      d="M-18-3C-24-16-14-21-14-33C-9-29-7-26-6-22C-7-34 1-38 1-50C10-40 11-32 9-23C13-25 15-28 15-32C21-21 22-12 18-3Z"
+    />
+    <path
+      class="flame core"
+      fill="#ffc93c"
+      d="M-11-3C-14-11-8-14-7-19L-3-14C-3-21 0-25 2-30C7-22 14-13 11-3Z"
+    />
   </g>
 }
 

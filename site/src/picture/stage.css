@@ -3,3 +3,4 @@ figure { margin: 0; overflow: hidden; border-radius: 14px; background: var(--apr
 /* On a phone the ground scrolls sideways, so that its pieces stay large enough to pick up. */
 .stage { overflow-x: auto; }
 svg { display: block; width: 100%; min-width: 760px; user-select: none; }
+.faded { opacity: 0.45; }

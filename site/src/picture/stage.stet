@@ -1,12 +1,13 @@
 // The training ground, seen from the side.
 import ../answers
 import ../drill
+import ../nozzle
 import ./dragging { Movable }
 import ./frame
 import ./markings { Legend, ParkingLanes, ReachTape }
 import ./pieces { Crosshair, FirePan, FireTruck, Structure }
 import ./scenery { Scenery }
-import ./streams { Stream }
+import ./streams { Stream, Water }
 
 pub view Stage() {
   <figure><Ground/><Legend/></figure>
@@ -34,10 +35,15 @@ view Ground() {
           <Structure obstacle={obstacle}/>
         </Movable>
       }
-      <Movable piece={:fire} label="Fire"><FirePan at={@layout.fire_at}/></Movable>
-      for answer in answers.arcs { <Stream answer={answer}/> }
+      <Movable piece={:fire} label="Fire">
+        <FirePan at={@layout.fire_at} size={nozzle.shown?.fire_size() else 1.0}/>
+      </Movable>
+      <g class.faded={nozzle.stream is not none}>
+        for answer in answers.arcs { <Stream answer={answer}/> }
+      </g>
+      if nozzle.stream is some(path) { <Water path={path}/> }
       <Movable piece={:truck} label="Truck">
-        <FireTruck scene={drill.current} tilt={@arc?.tilt else 0}/>
+        <FireTruck scene={drill.current} tilt={nozzle.arc?.tilt else @arc?.tilt else 0}/>
       </Movable>
       <Movable piece={:aim} label="Landing point">
         <Crosshair aim={@layout.aim} is_reached={@arc is not none}/>

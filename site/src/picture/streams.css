@@ -9,3 +9,11 @@ polyline { fill: none; stroke-linecap: round; stroke-linejoin: round; }
 .impact { stroke: var(--refusal); stroke-width: 3.5; stroke-linecap: round; }
 
 @keyframes run { to { stroke-dashoffset: -24; } }
+
+.jet { stroke: #38b6f5; stroke-width: 7; }
+.mist { stroke: #7fd3ff; stroke-width: 14; opacity: 0.45; filter: blur(2px); }
+.wider { stroke-width: 24; filter: blur(5px); }
+.water .ripples { stroke-width: 3; animation-duration: 0.14s; }
+.drop { fill: #56c2fa; animation: splash 450ms ease-out infinite; }
+
+@keyframes splash { to { transform: translateY(-38px); opacity: 0; } }

@@ -44,3 +44,22 @@ view Blocked(path: List<Point>) {
     d="M{frame.units(end.x) - 6.0} {frame.units(-end.y) - 6.0}l12 12m0-12l-12 12"
   />
 }
+
+// The water itself, while the nozzle is open.
+pub view Water(path: List<Point>) {
+  end = end_of(path)
+
+  <g class="stream water">
+    <polyline class="mist" points={frame.points(path[path.size / 3..])}/>
+    <polyline class="mist wider" points={frame.points(path[path.size * 2 / 3..])}/>
+    <polyline class="jet" points={frame.points(path)}/>
+    <polyline class="ripples" points={frame.points(path)}/>
+    <g transform="translate({frame.units(end.x)} {frame.units(-end.y)})">
+      for drop in 0..9 {
+        <g transform="rotate({drop * 20 - 80})">
+          <circle class="drop" r="3.5" style.animation-delay="{-(drop * 170 % 450)}ms"/>
+        </g>
+      }
+    </g>
+  </g>
+}

@@ -1,0 +1,46 @@
+// Opening the nozzle on an offered arc.
+import ./answers
+import ./drill
+import ./rules/aiming { Branch }
+import ./rules/attack { Attack }
+import ./rules/paths { end_of }
+
+pub var open_on: Branch? = none
+var latest = Attack()
+var ended_at_revision: Int? = none
+
+// An attack's result stays on show until the drill next changes, which lights the fire again.
+pub live shown = if @open_on is not none or @ended_at_revision == drill.revision {
+  some(@latest)
+} else {
+  none
+}
+
+pub live arc = answers.arcs.first_where(answer => answer.branch == @open_on)?.outcome.arc()
+live gust = @latest.gust_share() * F64(drill.current.weather.gust)
+pub live stream = @arc.map(it => drill.current.stream_until_stopped(it.tilt, @gust))
+
+pub fn open(branch: Branch) { (@open_on, @latest) = (branch, Attack()) }
+
+pub fn close() { (@open_on, @ended_at_revision) = (none, drill.revision) }
+
+fn spray(ms: Size) {
+  path = @stream else return close()
+  truck = drill.current.truck
+  is_on_target = drill.current.layout.is_in_pan(end_of(path))
+  @latest.spray(ms, truck.tank, truck.flow, is_on_target)
+  if @latest.is_fire_out() or @latest.ms_left(truck.tank, truck.flow) == 0 { close() }
+}
+
+task run {
+  run while @open_on is not none
+
+  var last_frame = (await Window.next_frame()).round()
+  loop {
+    now = (await Window.next_frame()).round()
+
+    // A hidden tab gets no frames, so a long gap counts as a short one.
+    spray((now - last_frame).to_int_clamped(0, 250))
+    last_frame = now
+  }
+}
