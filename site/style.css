@@ -23,6 +23,8 @@ main {
 
 h1 { font-size: 1.5rem; }
 
+.scene { position: relative; display: grid; grid-template-columns: minmax(0, 1fr); gap: 0.5rem; }
+
 .controls { display: flex; flex-wrap: wrap; align-items: center; gap: 0.75rem 2rem; }
 .controls > * { flex: 1 1 15rem; }
 

@@ -36,8 +36,10 @@ view Page() {
       </hgroup>
       <Toolbar/>
     </header>
-    <Verdict/>
-    <Stage/>
+    <div class="scene">
+      <Verdict/>
+      <Stage/>
+    </div>
     <div class="controls"><WeatherControls/></div>
     <Readouts/>
     <Desk/>

@@ -1,5 +1,5 @@
 // The tilts and distances in the page tests come from a separate, finer simulation.
-import test_tabs { css, open_tab }
+import test_tabs { css, open_blank_tab, open_tab, wait }
 import ./reading { number_in, readout, text_of }
 
 with test_tabs
@@ -18,9 +18,9 @@ test "the readouts give each arc, the longest throw and the water" {
   expect text_of(tab, "verdict") == "Both arcs reach"
   expect text_of(tab, "aiming") == "Aiming at the fire, 45.0 m away"
   expect readout(tab, "arc-low")
-    == ["17.7°", "Peaks at 8 m.", "Gusts take it from 2.5 m short to 2.5 m long."]
+    == ["17.7°", "Peaks at 8 m.", "In gusts, 2.5 m short to 2.5 m long."]
   expect readout(tab, "arc-high")
-    == ["49.2°", "Peaks at 25 m.", "Gusts take it from 5.4 m short to 5.4 m long."]
+    == ["49.2°", "Peaks at 25 m.", "In gusts, 5.4 m short to 5.4 m long."]
   expect readout(tab, "reach") == ["50.5 m", "11.0 m shorter than in still air."]
 
   // The tank really lasts 128.57 seconds.
@@ -73,4 +73,14 @@ test "the shading begins where the longest throw just reaches, and the truck can
   tab.click("Drive 5 m to a workable spot")
   expect text_of(tab, "aiming") == "Aiming at the fire, 40.0 m away"
   expect text_of(tab, "verdict") == "Both arcs reach"
+}
+
+test "on a phone the page fits, and opens with the landing point in view" {
+  tab = open_blank_tab()
+  tab.resize(390, 800)
+  tab.visit("/")
+  wait(1s)
+  expect not tab.overflows_horizontally(css("html"))
+  crosshair = tab.bounding_box("Landing point")
+  expect 0.0 < crosshair.x < 390.0 - crosshair.width
 }

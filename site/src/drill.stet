@@ -22,14 +22,15 @@ var draft: Scene? = none
 // This counts the changes, so that a drag can tell when the ground has changed under it.
 pub var revision = 0
 
-pub live current = @draft else @saved.value.scene
+pub live settled = @saved.value.scene
+pub live current = @draft else @settled
 pub live throws = @saved.value.throws
 pub live can_undo = @history.can_undo()
 pub live can_redo = @history.can_redo()
 
 // Shows a change to the saved scene, in place of any earlier preview, until `settle` or `abandon`.
 pub fn preview(make_change: fn(edit Scene)) {
-  var scene = @saved.value.scene
+  var scene = @settled
   make_change(edit scene)
   @draft = scene
 }

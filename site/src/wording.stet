@@ -55,7 +55,7 @@ pub fn explanation(outcome: Outcome, truck: Truck) -> Text {
 
 pub fn gust_spread(band: Band) -> Text {
   (first, second) = (band.against.overshoot, band.behind.overshoot)
-  "Gusts take it from {overshoot(min(first, second))} to {overshoot(max(first, second))}."
+  "In gusts, {overshoot(min(first, second))} to {overshoot(max(first, second))}."
 }
 
 fn overshoot(meters: F64) -> Text {

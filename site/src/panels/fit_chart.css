@@ -10,3 +10,7 @@ circle { fill: currentColor; stroke: var(--card); stroke-width: 1.5; }
 .series-1 { color: light-dark(#b5530c, #ffb454); }
 .series-2 { color: light-dark(#b52d6b, #ff8fbd); }
 .series-3 { color: light-dark(#55657a, #b4c0cf); }
+
+@media (max-width: 33rem) {
+  text { font-size: 15px; }
+}

@@ -30,11 +30,31 @@ section.withheld strong { color: var(--muted-foreground); font-size: 1.25rem; }
 p { margin: 0; font-size: 0.8125rem; }
 p:not(.warning) { color: var(--muted-foreground); }
 p.notable { margin-top: 0.25rem; color: inherit; font-size: 0.9375rem; font-weight: 600; }
-#parking button { height: auto; margin-top: 0.5rem; white-space: normal; }
+#parking button { height: auto; margin-top: 0.5rem; padding-block: 0.25rem; white-space: normal; }
 .headline { display: flex; flex-wrap: wrap; align-items: center; justify-content: space-between; }
 .spray { background: var(--branch); color: var(--paper); }
+
+/* A wide picture has room for the verdict in its sky. */
+@media (min-width: 60rem) {
+  .verdict {
+    position: absolute;
+    top: 0.75rem;
+    right: 0.75rem;
+    padding: 0.375rem 1rem;
+    border-radius: 2rem;
+    background: color-mix(in srgb, var(--paper) 82%, transparent);
+    pointer-events: none;
+  }
+
+  .verdict.leftward { right: auto; left: 0.75rem; }
+}
 
 /* With a line of its own, a longer sentence can't push the picture down in the middle of a drag. */
 @media (max-width: 40rem) {
   .verdict span { flex-basis: 100%; }
+}
+
+@media (max-width: 33rem) {
+  #water { grid-column: 1 / -1; }
+  .spray { width: 100%; margin-bottom: 0.5rem; }
 }

@@ -9,7 +9,12 @@ import ../rules/parking
 import ../wording
 
 pub view Verdict() {
-  <div class="verdict" class.refused={answers.offered.is_empty()} role="status">
+  <div
+    class="verdict"
+    class.refused={answers.offered.is_empty()}
+    class.leftward={drill.current.layout.facing() < 0}
+    role="status"
+  >
     <Icon name={if answers.offered.is_empty() { icons.ban } else { icons.circle_check }}/>
     <strong id="verdict">{wording.verdict(answers.offered)}</strong>
     <span id="aiming">{wording.landing_point(drill.current.layout)}</span>

@@ -35,12 +35,12 @@ fn entry(index: Size) -> Entry {
 
 pub view ThrowTable() {
   live columns = [
-    column("tilt", "Tilt (°)"),
-    column("tailwind", "Tailwind (kt)"),
-    column("height", "Nozzle (m)"),
-    column("measured", "Measured (m)"),
-    column("modeled", "Model (m)"),
-    column("error", "Error (m)"),
+    column("tilt", "Tilt", width: 80),
+    column("tailwind", "Tailwind (kt)", width: 120),
+    column("height", "Nozzle (m)", width: 112),
+    column("measured", "Measured (m)", width: 132),
+    column("modeled", "Model (m)", width: 108),
+    column("error", "Error (m)", width: 100),
     data_table.actions_column("Remove"),
   ]
   live entries = List.filled_by(drill.throws.size, index => entry(index))
@@ -50,7 +50,6 @@ pub view ThrowTable() {
     table={@table}
     label="Measured throws"
     empty="No throws yet."
-    cards={false}
     style.max-height="22rem"
   >
     view cell(row, field) {
@@ -62,6 +61,8 @@ pub view ThrowTable() {
         >
           <Icon name={icons.x}/>
         </button>
+      } else if field == "tilt" {
+        "{row.tilt}°"
       } else {
         "{@table.cell_text(row, field)}"
       }

@@ -8,6 +8,7 @@ pub view TruckEditor() {
     <label>
       "Nozzle height (m)"
       <input
+        aria-label="Nozzle height (m)"
         id="nozzle-height"
         inputmode="decimal"
         value={@truck.nozzle_height}
@@ -18,6 +19,7 @@ pub view TruckEditor() {
     <label>
       "Lowest tilt (°)"
       <input
+        aria-label="Lowest tilt (°)"
         id="lowest-tilt"
         value={@truck.lowest_tilt}
         on.change={drill.change(it => it.truck.lowest_tilt = value)}
@@ -27,6 +29,7 @@ pub view TruckEditor() {
     <label>
       "Highest tilt (°)"
       <input
+        aria-label="Highest tilt (°)"
         id="highest-tilt"
         inputmode="decimal"
         value={@truck.highest_tilt}
@@ -37,6 +40,7 @@ pub view TruckEditor() {
     <label>
       "Water in the tank (L)"
       <input
+        aria-label="Water in the tank (L)"
         id="tank"
         inputmode="numeric"
         value={@truck.tank}
@@ -47,12 +51,13 @@ pub view TruckEditor() {
     <label>
       "Flow (L/min)"
       <input
+        aria-label="Flow (L/min)"
         id="flow"
         inputmode="numeric"
         value={@truck.flow}
         on.change={drill.change(it => it.truck.flow = value)}
       />
-      <small>"This sets the water time. If it changes the reach too, measure new throws."</small>
+      <small>"From 100 to 10000. It sets the water time, but not the reach."</small>
     </label>
   </div>
 }

@@ -1,5 +1,6 @@
 /* The apron is dark by day too, so it always has the colors of the night. */
-.lanes, .reach { color-scheme: dark; pointer-events: none; }
+.lanes { color-scheme: dark; }
+.lanes, .reach { pointer-events: none; }
 
 .workable { fill: #3ecf7a; opacity: 0.24; }
 .track { fill: #fff; opacity: 0.06; }
@@ -29,3 +30,7 @@
 .key-gusty { height: 0.7rem; background: linear-gradient(#5cb8ff66 50%, #c39bff66 50%); }
 .key-tape { border-top: 2px solid #fff; }
 .key-still { border-top: 2px dashed #ffb454; }
+
+@media (max-width: 60rem) {
+  .lane-name { font-size: 18px; }
+}

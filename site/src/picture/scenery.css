@@ -20,3 +20,7 @@
 .leftward path { animation-direction: reverse; }
 
 @keyframes blow { to { stroke-dashoffset: -640; } }
+
+@media (max-width: 60rem) {
+  .height, .mark { font-size: 18px; }
+}

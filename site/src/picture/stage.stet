@@ -1,4 +1,5 @@
 // The training ground, seen from the side.
+import page
 import ../answers
 import ../drill
 import ../nozzle
@@ -16,6 +17,17 @@ pub view Stage() {
 view Ground() {
   live layout = drill.current.layout
   live arc = answers.arcs.filter_map(answer => answer.outcome.arc()).first()
+  live middle = (F64(drill.settled.layout.truck_at) + F64(drill.settled.layout.aim.x)) * 5.0
+
+  // Where the picture is wider than the screen, this brings the stream into view.
+  task center_stream {
+    restart on @middle
+
+    _ = await Window.next_frame()
+    (some(window), some(picture)) = (page.rect("#stage"), page.rect("#ground")) else return
+    offset = (@middle - frame.left) * picture.width / frame.width - window.width / 2.0
+    Window.scroll("stage", offset.to_int_clamped(), 0)
+  }
 
   <div class="stage" id="stage">
     <svg

@@ -17,3 +17,7 @@ polyline { fill: none; stroke-linecap: round; stroke-linejoin: round; }
 .drop { fill: #56c2fa; animation: splash 450ms ease-out infinite; }
 
 @keyframes splash { to { transform: translateY(-38px); opacity: 0; } }
+
+@media (max-width: 60rem) {
+  .tilt > * { scale: 1.35; }
+}

@@ -1,6 +1,6 @@
 // The arcs and their gust bands.
 import ../answers { Answer }
-import ../rules/aiming { Arc }
+import ../rules/aiming { Arc, Branch }
 import ../rules/geometry { Point }
 import ../rules/paths { end_of }
 import ./frame
@@ -11,24 +11,25 @@ pub view Stream(answer: Answer) {
       <polygon class="band" points={frame.points(band.outline)}/>
     }
     match answer.outcome {
-      :offered(arc) => <Offered arc={arc}/>
+      :offered(arc) => <Offered arc={arc} branch={answer.branch}/>
       :blocked(_, path) => <Blocked path={path}/>
       else => {}
     }
   </g>
 }
 
-view Offered(arc: Arc) {
+view Offered(arc: Arc, branch: Branch) {
   <polyline class="arc" points={frame.points(arc.path)}/>
   <polyline class="ripples" points={frame.points(arc.path)}/>
 
   // Halfway through its flight, a stream is near its top and well away from the truck.
   middle = arc.path[arc.path.size / 2]
 
-  <g
-    class="tilt"
-    transform="translate({frame.units(middle.x)} {max(frame.units(-middle.y) - 24.0, frame.top + 18.0)})"
-  >
+  // A tall low arc is close to the high one, so its label goes underneath.
+  shift = if branch == :low and middle.y > 1000 { 26.0 } else { -24.0 }
+  y = max(frame.units(-middle.y) + shift, frame.top + 18.0)
+
+  <g class="tilt" transform="translate({frame.units(middle.x)} {y})">
     <rect x="-31" y="-12" width="62" height="24" rx="12"/>
     <text y="5">"{arc.tilt}°"</text>
   </g>
