@@ -84,3 +84,8 @@ test "on a phone the page fits, and opens with the landing point in view" {
   crosshair = tab.bounding_box("Landing point")
   expect 0.0 < crosshair.x < 390.0 - crosshair.width
 }
+
+test "random use never breaks the page" {
+  set_time_limit(120s)
+  open_tab("/").run_random_steps(60)
+}

@@ -1,10 +1,11 @@
 // Solves for the low and high arcs. A search proposes each tilt, and `judge` alone decides whether
 // it's offered, so the rules hold whatever the search does.
 import ./flight { Jet }
-import ./geometry { Point, squared_distance }
-import ./obstacles { Kind, clears, first_hit, until_stopped }
+import ./geometry { Point, Shape, squared_distance }
+import ./obstacles { Kind, Obstacle, clears, first_hit, until_stopped }
 import ./paths { covers, end_of, up_to }
 import ./scene { Scene }
+import ./touching { a_miss_never_touches, holds }
 import ./units { Degrees }
 
 // Tilts go in tenths of a degree, so an arc counts as a hit within this many centimeters.
@@ -35,6 +36,24 @@ pub spec fn is_sound(arc: Arc, scene: Scene) -> Bool {
     and clears(arc.path, scene.layout.obstacles)
     and arc.path == up_to(scene.stream(arc.tilt), scene.layout.aim.point())
     and squared_distance(end_of(arc.path), scene.layout.aim.point()) <= 50 * 50
+}
+
+// The harm to rule out is water inside something solid, at any point along a sound arc.
+pub proof fn never_inside(
+  arc: Arc,
+  scene: Scene,
+  obstacle: Obstacle,
+  shape: Shape,
+  step: Size,
+  part: Int,
+  whole: Int,
+) {
+  require is_sound(arc, scene)
+  require scene.layout.obstacles.has(obstacle) and obstacle.shapes().has(shape)
+  require 1 <= step < arc.path.size and 0 <= part <= whole and whole > 0
+  claim not holds(shape, arc.path[step - 1], arc.path[step], part, whole)
+
+  a_miss_never_touches(shape, arc.path[step - 1], arc.path[step], part, whole)
 }
 
 // A jet's paths at every whole degree, from straight down to straight up.

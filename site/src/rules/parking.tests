@@ -1,5 +1,7 @@
+import ./aiming { Branch }
 import ./obstacles { Obstacle }
 import ./samples { sample }
+import ./scene { Scene }
 
 fn spans(ratings: [Rating]) -> List<(Int, Int)> {
   stretches(ratings, [:gusty, :clear]).map(stretch => (stretch.first, stretch.last))
@@ -23,4 +25,8 @@ test "the nearest workable mark may be on either side, or missing" {
   ratings: List<Rating> = [:clear, :unworkable, :unworkable, :unworkable, :gusty]
   expect nearest_workable(ratings, 1) == 0 and nearest_workable(ratings, 3) == 4
   expect nearest_workable([:unworkable], 0) is none
+}
+
+test "any scene can be surveyed without a panic" (scene: Scene, branch: Branch) {
+  expect survey(scene, branch).size == 121
 }
