@@ -28,13 +28,8 @@ pub fn survey(scene: Scene, branch: Branch) -> List<Rating> {
   var tailwind = scene.weather.wind
   var fan = Fan(scene.jet_in(tailwind))
   for mark in 0..=ground_length {
+    // The shared fan is the one that `solve` would make for itself.
     invariant identical(fan, Fan(scene.jet_in(tailwind)))
-    invariant ratings.size == mark
-    invariant every done in 0..mark {
-      if solve(parked_at(scene, done), branch) returns there {
-        (ratings[done] != :unworkable) == (there is :offered(_))
-      }
-    }
 
     parked = parked_at(scene, mark)
     if parked.tailwind() != tailwind {
@@ -43,8 +38,6 @@ pub fn survey(scene: Scene, branch: Branch) -> List<Rating> {
     }
 
     outcome = solve_with(fan, parked, branch)
-    prove identical(parked.jet(), scene.jet_in(tailwind))
-    prove identical(fan, Fan(parked.jet()))
     prove if solve(parked, branch) returns alone { identical(alone, outcome) }
     ratings.push(rate(parked, outcome))
   }

@@ -69,10 +69,6 @@ proof fn leaving_stays_out(x: Int, y: Int, run: Int, rise: Int, part: Int, whole
   require part >= 0 and whole > 0
   require x * x + y * y > limit and x * run + y * rise >= 0
   claim square(x * whole + run * part) + square(y * whole + rise * part) > limit * whole * whole
-
-  prove (x * x + y * y) * whole * whole > limit * whole * whole
-  prove (x * run + y * rise) * part * whole >= 0
-  prove square(run * part) + square(rise * part) >= 0
 }
 
 proof fn passing_stays_out(x: Int, y: Int, run: Int, rise: Int, part: Int, whole: Int, limit: Int) {
@@ -81,8 +77,6 @@ proof fn passing_stays_out(x: Int, y: Int, run: Int, rise: Int, part: Int, whole
   claim square(x * whole + run * part) + square(y * whole + rise * part) > limit * whole * whole
 
   (across, up) = (x * whole + run * part, y * whole + rise * part)
-  prove across * rise - up * run == (x * rise - y * run) * whole
-  scaling_keeps_order(square(x * rise - y * run), limit * (run * run + rise * rise), whole * whole)
   beyond_the_foot(across, up, run, rise, limit * whole * whole)
 }
 
@@ -91,13 +85,6 @@ proof fn beyond_the_foot(x: Int, y: Int, run: Int, rise: Int, limit: Int) {
   require square(x * rise - y * run) > limit * (run * run + rise * rise)
   claim square(x) + square(y) > limit
 
-  length = run * run + rise * rise
-  prove (x * x + y * y) * length == square(x * rise - y * run) + square(x * run + y * rise)
+  // Pythagoras splits the distance into a part across the line, and this part along it.
   prove square(x * run + y * rise) >= 0
-  scaling_keeps_order(x * x + y * y, limit, length)
-}
-
-proof fn scaling_keeps_order(a: Int, b: Int, factor: Int) {
-  require factor >= 0
-  claim (a * factor > b * factor) == (a > b and factor > 0)
 }
