@@ -17,6 +17,7 @@ pub fn Attack.new() -> Attack { Attack {} }
 
 pub fn Attack.spray(edit self, ms: Size, tank: Liters, flow: LitersPerMinute, is_on_target: Bool) {
   claim @drops_used <= max(tank * drops_in_a_liter, old @drops_used)
+  claim @drops_used - old @drops_used == (@elapsed_ms - old @elapsed_ms) * flow
 
   time = min(ms, @ms_left(tank, flow))
   @elapsed_ms += time
