@@ -78,3 +78,12 @@ test "the chart has a dot for each throw, and a curve for each wind" {
   // The name sits 9 units above the curve's peak, which is at 61.5 m.
   expect number_in(tab, ".series-0 .name", "y")?.round() == 55.0
 }
+
+test "each throw keeps the nozzle height that it was measured from" {
+  tab = open_tab("/")
+  tab.click("Truck setup")
+  tab.type("Nozzle height (m)", "9")
+  tab.click("Fit the model")
+  add_throw(tab, "30", "0", "63")
+  expect column(tab, 3) == ["4.0", "4.0", "4.0", "4.0", "4.0", "9.0"]
+}

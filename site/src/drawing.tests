@@ -1,0 +1,40 @@
+// These read the picture back. Its units are tenths of a meter, and up is negative.
+import test_tabs { css, open_tab }
+import ./reading { number_in }
+
+with test_tabs
+
+test "the nozzle points along the first arc, and the windsock points downwind" {
+  tab = open_tab("/")
+  expect tab.attribute(css(".truck"), "transform") == "translate(150 0) scale(1 1)"
+  expect tab.attribute(css(".nozzle"), "transform") == "translate(0 -40) rotate(-17.7)"
+  expect tab.attribute(css(".windsock"), "transform")?.ends_with("scale(-1 1)") == true
+  tab.type("Wind", "10")
+  expect tab.attribute(css(".windsock"), "transform")?.ends_with("scale(1 1)") == true
+}
+
+test "obstacles are drawn where the rules have them" {
+  tab = open_tab("/")
+  expect tab.attribute(css(".kind-fuselage > g"), "transform") == "translate(700 -50) scale(1)"
+  for (name, expected) in [("x", 350.0), ("y", -26.0), ("width", 60.0), ("height", 26.0)] {
+    expect number_in(tab, ".kind-container .solid", name) == expected
+  }
+}
+
+test "a band meets the ground as far to each side as its readout says" {
+  tab = open_tab("/")
+  corners = tab.attribute(css(".branch-high .band"), "points") else ""
+  grounded = corners.split(' ').list().filter_map(corner => corner.strip_suffix(",0")?.to_float())
+  expect grounded.map(x => x.round()) == [546.0, 600.0, 654.0]
+}
+
+test "stronger gusts dim a parking lane without shortening it" {
+  tab = open_tab("/")
+  tab.click("Over the fuselage")
+  tab.type("Gusts", "0")
+  expect tab.count(css(".gusty")) == 0
+  before = tab.bounding_boxes(css(".branch-high .clear")).map(box => (box.x, box.width))
+  tab.type("Gusts", "15")
+  expect tab.count(css(".branch-high .clear")) == 0
+  expect tab.bounding_boxes(css(".branch-high .gusty")).map(box => (box.x, box.width)) == before
+}
