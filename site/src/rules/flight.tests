@@ -1,4 +1,6 @@
-import ./units { Degrees }
+import ./fine { Launch, Place, expect_to_follow }
+import ./scene { NozzleHeight }
+import ./units { Degrees, Meters }
 
 fn jet(speed: Speed, drag: Drag, tailwind: F64) -> Jet {
   Jet { model: Model { speed, drag }, height: 4.0, tailwind }
@@ -10,14 +12,44 @@ test "a stream that goes straight up stops at the height that the textbook gives
   expect top == 3655
 }
 
-// These distances come from a separate program, which took plain steps of ten microseconds.
+fn fine_launch(jet: Jet, tilt: Degrees) -> Launch {
+  from = Place { x: 0.0, y: F64(jet.height) }
+  Launch { speed: jet.model.speed, drag: jet.model.drag, from, wind: jet.tailwind, tilt: F64(tilt) }
+}
+
 test "throws match a fine simulation" {
-  expect jet(34.0, 0.013, 0.0).throw(30).is_near(59.99, 0.03)
-  expect jet(34.0, 0.013, -20.0).throw(30).is_near(40.45, 0.03)
-  expect jet(34.0, 0.013, 20.0).throw(60).is_near(74.25, 0.03)
-  expect jet(34.0, 0.013, 0.0).throw(-15).is_near(12.13, 0.03)
-  expect jet(60.0, 0.05, -55.0).throw(45).is_near(-53.51, 0.03)
-  expect jet(60.0, 0.002, 55.0).throw(45).is_near(321.35, 0.03)
+  (shot, tilt, distance) = each(
+    (jet(34.0, 0.013, 0.0), 30, 59.99),
+    (jet(34.0, 0.013, -20.0), 30, 40.45),
+    (jet(34.0, 0.013, 20.0), 60, 74.25),
+    (jet(34.0, 0.013, 0.0), -15, 12.13),
+    (jet(60.0, 0.05, -55.0), 45, -53.51),
+    (jet(60.0, 0.002, 55.0), 45, 321.35),
+  )
+  expect shot.throw(Degrees(tilt)).is_near(distance, 0.03)
+  expect fine_launch(shot, Degrees(tilt)).landing().is_near(distance, 0.01)
+}
+
+// The steady wind and a gust together.
+type Knots = F64 where -55.0 <= it <= 55.0
+type AnyTilt = Degrees where -90 <= it <= 90
+
+test "any jet follows the fine simulation" (
+  model: Model,
+  height: NozzleHeight,
+  tailwind: Knots,
+  tilt: AnyTilt,
+) {
+  shot = Jet { model, height, tailwind }
+  expect_to_follow(shot.path(tilt), fine_launch(shot, tilt).trace())
+}
+
+test "so do the jets at the ends of every range" {
+  model = Model { speed: each(15.0, 60.0), drag: each(0.002, 0.05) }
+  shot = Jet { model, height: Meters(each(3, 15)), tailwind: each(-55.0, 0.0, 55.0) }
+  for degrees in -90..=90 by 15 {
+    expect_to_follow(shot.path(Degrees(degrees)), fine_launch(shot, Degrees(degrees)).trace())
+  }
 }
 
 test "each knot of headwind shortens the throw" {

@@ -1,6 +1,8 @@
+import random
 import ./flight { Model }
-import ./obstacles { Mark, Obstacle }
+import ./obstacles { Kind, Mark, Obstacle }
 import ./scene { Aim, Gust, Layout, Scene, Truck, Weather, Wind }
+import ./units { Degrees, Meters }
 
 // A truck that aims at a fire at the 60 m mark.
 pub fn sample(
@@ -15,4 +17,38 @@ pub fn sample(
     weather: Weather { wind, gust },
     layout: Layout { truck_at, fire_at: 60, aim: Aim { x: 60 }, obstacles },
   }
+}
+
+// In a generated Scene the target is seldom in reach, with an obstacle near the stream. In these it
+// mostly is. Half have the first truck and model, and the rest range over all that's allowed.
+pub fn busy_scenes(seed: u32, count: Size) -> List<Scene> {
+  List.filled_by(count, index => busy_scene(seed, index))
+}
+
+fn busy_scene(seed: u32, index: Size) -> Scene {
+  var rng = random.stream(seed, index)
+  var scene = sample(rng.between(0, 120), wind: rng.between(-40, 40), gust: rng.between(0, 15))
+  if rng.chance(0.5) {
+    scene.model = Model { speed: 15.0 + 45.0 * rng.float(), drag: 0.002 * 24.99.pow(rng.float()) }
+    scene.truck = Truck {
+      nozzle_height: Meters.units(rng.between(30, 150)),
+      lowest_tilt: Degrees.units(rng.between(-450, 0)),
+      highest_tilt: Degrees.units(rng.between(300, 850)),
+    }
+  }
+
+  (truck_at, ahead) = (scene.layout.truck_at, rng.between(0, 600))
+  scene.layout.aim = Aim {
+    x: Meters.units(truck_at * 10 + if truck_at < 60 { ahead } else { -ahead }),
+    y: Meters.units(rng.between(0, rng.choice([0, 0, 50, 150, 300]) else 0)),
+  }
+
+  aim_at = scene.layout.aim.x.units / 10
+  scene.layout.fire_at = aim_at
+  for _ in 0..rng.between(0, 3) {
+    at = rng.between(min(truck_at + 4, aim_at - 12), max(truck_at - 4, aim_at + 12)).clamp(0, 120)
+    scene.layout.obstacles.push(Obstacle { kind: Kind.all[rng.below(Kind.all.size)], at })
+  }
+
+  scene
 }

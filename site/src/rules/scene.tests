@@ -1,12 +1,23 @@
+import ./fine { expect_to_follow, launch }
 import ./geometry { Point }
 import ./obstacles { Obstacle }
-import ./samples { sample }
+import ./samples { busy_scenes, sample }
 
 test "a truck beyond the landing point turns round, and the same wind is then against it" {
   scene = sample(100, wind: 20)
   expect scene.tailwind() == -20
   expect scene.stream(30).first() == Point { x: 10_000, y: 400 }
   expect scene.stream(30).last() == Point { x: 10_000 - 4045, y: 0 }
+}
+
+test "a stream crosses the ground as the fine simulation does, in gusts too" (seed: u32) {
+  for scene in busy_scenes(seed, 2) {
+    for gust in [-F64(scene.weather.gust), 0.0, F64(scene.weather.gust)] {
+      for tilt in [scene.truck.lowest_tilt, scene.truck.highest_tilt] {
+        expect_to_follow(scene.stream(tilt, gust), launch(scene, F64(tilt), gust).trace())
+      }
+    }
+  }
 }
 
 test "the whole length of the truck needs room" {
