@@ -3,13 +3,17 @@
 import ./flight { Jet }
 import ./geometry { Point, Shape, squared_distance }
 import ./obstacles { Kind, Obstacle, clears, first_hit, until_stopped }
-import ./paths { covers, end_of, up_to }
+import ./paths { covers, end_of, may_come_within, up_to }
 import ./scene { Scene }
 import ./touching { a_miss_never_touches, holds }
 import ./units { Degrees }
 
 // Tilts go in tenths of a degree, so an arc counts as a hit within this many centimeters.
 const hit_radius = 50
+
+// A stream that never sweeps over the target has to come this near, which is half of the step by
+// which a landing point moves.
+const graze_radius = 5
 
 pub table Branch | label: Str {
   low            | "Low arc"
@@ -75,9 +79,8 @@ pub fn solve_with(fan: Fan, scene: Scene, branch: Branch) -> Outcome {
   claim if result is :offered(arc) { is_sound(arc, scene) and scene.layout.has_room_for_truck() }
 
   if not scene.layout.has_room_for_truck() { return :no_room }
-  target = scene.layout.aim_ahead()
-  degree = fan.bracket(target, branch) else return :out_of_range
-  judge(scene, refine(scene.jet(), target, branch, degree))
+  tilt = fan.search(scene.jet(), scene.layout.aim_ahead(), branch) else return :out_of_range
+  judge(scene, tilt)
 }
 
 fn judge(scene: Scene, tilt: Degrees) -> Outcome {
@@ -97,17 +100,46 @@ fn judge(scene: Scene, tilt: Degrees) -> Outcome {
 }
 
 // As the nozzle rises, its stream sweeps out over the target, which is the low arc, and then draws
-// back from it, which is the high one. This finds the whole degree just before that happens.
-fn Fan.bracket(self, target: Point, branch: Branch) -> Degrees? {
-  before = match branch {
-    :low => (try @paths.find_where(path => covers(path, target))) - 1
-    :high => try @paths.find_last_where(path => covers(path, target))
-  }
+// back from it, which is the high one.
+fn Fan.search(self, jet: Jet, target: Point, branch: Branch) -> Degrees? {
+  over = outermost_over(@paths, target, branch)
+    else return search_closely(jet, target, branch, try @nearest_degree(target))
 
-  if 0 <= before < 180 { Degrees(before - 90) } else { none }
+  before = if branch == :low { over - 1 } else { over }
+  if 0 <= before < 180 { refine(jet, target, branch, Degrees(before - 90)) } else { none }
 }
 
-// Bisects that degree, and returns the tenth that comes nearest to the target.
+fn outermost_over(paths: [List<Point>], target: Point, branch: Branch) -> Size? {
+  match branch {
+    :low => paths.find_where(path => covers(path, target))
+    :high => paths.find_last_where(path => covers(path, target))
+  }
+}
+
+// The whole degree whose stream comes nearest to the target, if any is within about a meter.
+fn Fan.nearest_degree(self, target: Point) -> Degrees? {
+  near = List.filled_by(@paths.size, i => i).filter(i => may_come_within(@paths[i], target, 100))
+  Degrees((try near.min_by(i => squared_miss(@paths[i], target))) - 90)
+}
+
+// Both arcs can lie between two whole degrees. That happens at the limit of the stream's reach, and
+// well inside it too, where a headwind blows the stream back along its own line. The two can even
+// lie between two tenths, and then they're one arc, which grazes the target.
+fn search_closely(jet: Jet, target: Point, branch: Branch, degree: Degrees) -> Degrees? {
+  first = degree.clamp(-89, 89) - 1
+  paths = List.filled_by(21, i => jet.path(first + Degrees.units(i)))
+  if outermost_over(paths, target, branch) is some(over) {
+    below = first + Degrees.units(if branch == :low { over - 1 } else { over })
+    return nearer(jet, target, below)
+  }
+
+  misses = paths.map(path => squared_miss(path, target))
+  least = try misses.min()
+  if least > graze_radius * graze_radius { return none }
+  first + Degrees.units(try misses.find(least))
+}
+
+// Bisects the degree above this one, and returns the tenth that comes nearest to the target.
 fn refine(jet: Jet, target: Point, branch: Branch, degree: Degrees) -> Degrees {
   var below = degree, above = degree + 1
   while above - below > 0.1 {
@@ -119,9 +151,19 @@ fn refine(jet: Jet, target: Point, branch: Branch, degree: Degrees) -> Degrees {
     }
   }
 
-  if squared_miss(jet, below, target) <= squared_miss(jet, above, target) { below } else { above }
+  nearer(jet, target, below)
 }
 
-fn squared_miss(jet: Jet, tilt: Degrees, target: Point) -> Int {
-  squared_distance(end_of(up_to(jet.path(tilt), target)), target)
+// This tilt or the tenth above it, whichever comes nearer to the target.
+fn nearer(jet: Jet, target: Point, below: Degrees) -> Degrees {
+  above = below + 0.1
+  if squared_miss(jet.path(below), target) <= squared_miss(jet.path(above), target) {
+    below
+  } else {
+    above
+  }
+}
+
+fn squared_miss(path: [Point], target: Point) -> Int {
+  squared_distance(end_of(up_to(path, target)), target)
 }

@@ -26,6 +26,19 @@ pub fn up_to(path: [Point], point: Point) -> List<Point> {
   path[..steps] + [end]
 }
 
+// A quick test, which is true of every path that comes within the distance, and of a few others.
+pub fn may_come_within(path: [Point], point: Point, distance: Int) -> Bool {
+  for i in 1..path.size {
+    (a, b) = (path[i - 1], path[i])
+    if min(a.x, b.x) - distance <= point.x <= max(a.x, b.x) + distance
+        and min(a.y, b.y) - distance <= point.y <= max(a.y, b.y) + distance {
+      return true
+    }
+  }
+
+  false
+}
+
 pub fn end_of(path: [Point]) -> Point { path[path.size - 1] }
 
 fn nearest_between(a: Point, b: Point, point: Point) -> Point {

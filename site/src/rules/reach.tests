@@ -1,5 +1,5 @@
 import ./fine { launch }
-import ./samples { busy_scenes, sample }
+import ./samples { busy_scene, sample }
 
 test "the longest throw keeps to the tilt limits" {
   var scene = sample(0)
@@ -9,7 +9,7 @@ test "the longest throw keeps to the tilt limits" {
 }
 
 test "no tilt within the limits throws farther in the fine simulation" (seed: u32) {
-  scene = busy_scenes(seed, 1)[0]
+  scene = busy_scene(seed)
   (lowest, highest) = (F64(scene.truck.lowest_tilt), F64(scene.truck.highest_tilt))
   facing = if F64(scene.layout.aim.x) < F64(scene.layout.truck_at) { -1.0 } else { 1.0 }
   throws = List

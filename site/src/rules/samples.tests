@@ -21,12 +21,8 @@ pub fn sample(
 
 // In a generated Scene the target is seldom in reach, with an obstacle near the stream. In these it
 // mostly is. Half have the first truck and model, and the rest range over all that's allowed.
-pub fn busy_scenes(seed: u32, count: Size) -> List<Scene> {
-  List.filled_by(count, index => busy_scene(seed, index))
-}
-
-fn busy_scene(seed: u32, index: Size) -> Scene {
-  var rng = random.stream(seed, index)
+pub fn busy_scene(seed: Int) -> Scene {
+  var rng = random.new(seed)
   var scene = sample(rng.between(0, 120), wind: rng.between(-40, 40), gust: rng.between(0, 15))
   if rng.chance(0.5) {
     scene.model = Model { speed: 15.0 + 45.0 * rng.float(), drag: 0.002 * 24.99.pow(rng.float()) }

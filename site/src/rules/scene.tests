@@ -1,7 +1,7 @@
 import ./fine { expect_to_follow, launch }
 import ./geometry { Point }
 import ./obstacles { Obstacle }
-import ./samples { busy_scenes, sample }
+import ./samples { busy_scene, sample }
 
 test "a truck beyond the landing point turns round, and the same wind is then against it" {
   scene = sample(100, wind: 20)
@@ -11,11 +11,10 @@ test "a truck beyond the landing point turns round, and the same wind is then ag
 }
 
 test "a stream crosses the ground as the fine simulation does, in gusts too" (seed: u32) {
-  for scene in busy_scenes(seed, 2) {
-    for gust in [-F64(scene.weather.gust), 0.0, F64(scene.weather.gust)] {
-      for tilt in [scene.truck.lowest_tilt, scene.truck.highest_tilt] {
-        expect_to_follow(scene.stream(tilt, gust), launch(scene, F64(tilt), gust).trace())
-      }
+  scene = busy_scene(seed)
+  for gust in [-F64(scene.weather.gust), 0.0, F64(scene.weather.gust)] {
+    for tilt in [scene.truck.lowest_tilt, scene.truck.highest_tilt] {
+      expect_to_follow(scene.stream(tilt, gust), launch(scene, F64(tilt), gust).trace())
     }
   }
 }

@@ -1,0 +1,134 @@
+// Compares the search with a slow one, which tries every tenth of a degree from straight down to
+// straight up.
+import ./aiming { Arc, Branch, Outcome, solve }
+import ./geometry { Point, squared_distance }
+import ./obstacles { first_hit, until_stopped }
+import ./paths { covers, end_of, up_to }
+import ./samples { busy_scene, sample }
+import ./scene { Aim, Scene }
+import ./units { Degrees, Meters }
+
+// `miss` is the square of the centimeters by which the stream passes the landing point.
+data Try { tilt: Degrees, is_over: Bool, miss: Int }
+
+fn every_try(scene: Scene) -> List<Try> {
+  (jet, target) = (scene.jet(), scene.layout.aim_ahead())
+  List.filled_by(1801, i => {
+    tilt = Degrees.units(i - 900)
+    path = jet.path(tilt)
+    Try {
+      tilt,
+      is_over: covers(path, target),
+      miss: squared_distance(end_of(up_to(path, target)), target),
+    }
+  })
+}
+
+// The low arc is where a rising stream moves out over the target, and the high arc is where it
+// draws back. Rounding can make that happen more than once at the limit of its reach.
+fn crossings(tries: [Try], branch: Branch) -> List<Degrees> {
+  var tilts = List<Degrees>()
+  for i in 1..tries.size {
+    (below, above) = (tries[i - 1], tries[i])
+    if below.is_over != above.is_over and above.is_over == (branch == :low) {
+      tilts.push(if below.miss <= above.miss { below.tilt } else { above.tilt })
+    }
+  }
+
+  tilts
+}
+
+fn outcome_at(scene: Scene, tilt: Degrees) -> Outcome {
+  if not scene.truck.lowest_tilt <= tilt <= scene.truck.highest_tilt { return :past_limit(tilt) }
+  path = up_to(scene.stream(tilt), scene.layout.aim.point())
+  hit = first_hit(path, scene.layout.obstacles) else return :offered(Arc { tilt, path })
+  :blocked(hit.kind, until_stopped(path, scene.layout.obstacles))
+}
+
+fn expect_to_agree(scene: Scene) {
+  if not scene.layout.has_room_for_truck() {
+    expect Branch.all.all(branch => solve(scene, branch) == :no_room)
+    return
+  }
+
+  tries = every_try(scene)
+  for branch in Branch.all {
+    (outcome, tilts) = (solve(scene, branch), crossings(tries, branch))
+    if tries.all(it => it.miss == 0) {
+      // The landing point is on the nozzle, where one tilt is as good as another.
+      expect outcome == :out_of_range or tries.any(it => outcome_at(scene, it.tilt) == outcome)
+    } else if not tilts.is_empty() {
+      expect tilts.any(tilt => outcome_at(scene, tilt) == outcome)
+    } else if outcome != :out_of_range {
+      // A stream that never goes over the target may still pass within 5 cm of it.
+      expect tries.all(it => not it.is_over)
+      expect tries.any(it => it.miss <= 5 * 5 and outcome_at(scene, it.tilt) == outcome)
+    }
+  }
+
+  // The harm is to call a target out of range when some nozzle could put water right on it.
+  if tries.any(it => -45 <= it.tilt <= 85 and it.miss <= 3 * 3) {
+    expect Branch.all.any(branch => solve(scene, branch) != :out_of_range)
+  }
+}
+
+test "each arc is offered, or refused for the same reason, as in the slow search" (seed: u32) {
+  expect_to_agree(busy_scene(seed))
+}
+
+test "the same goes for scenes at the ends of the ranges" (scene: Scene) { expect_to_agree(scene) }
+
+test "the busy scenes give each arc every kind of outcome" {
+  branch = each(Branch.low, Branch.high)
+  outcomes = List.filled_by(200, seed => solve(busy_scene(seed), branch))
+  expect outcomes.count(it => it is :offered(_)) >= 20
+  expect outcomes.count(it => it is :blocked(_, _)) >= 5
+  expect outcomes.count(it => it is :past_limit(_)) >= 5
+  expect outcomes.has(:out_of_range) and outcomes.has(:no_room)
+}
+
+// A target that's picked at random is seldom in the places that are hardest to find.
+test "a target that's put on a stream is found, even near its top" (seed: u32, share: u8) {
+  var scene = busy_scene(seed)
+  stream = scene.stream(scene.truck.highest_tilt)
+  point = stream[(stream.size - 1) * Int(share) / 255]
+  if point.y > 3000 or not 0 <= point.x <= 12_000 { return }
+  scene.layout.aim = Aim {
+    x: Meters.units((point.x + 5) / 10),
+    y: Meters.units((point.y + 5) / 10),
+  }
+
+  expect_to_agree(scene)
+}
+
+test "a target is found where a headwind blows the stream back along its own line" {
+  var scene = sample(10, wind: -40)
+  scene.layout.aim = Aim { x: Meters.units(each(205..=225)), y: 20 }
+  expect_to_agree(scene)
+  expect Branch.all.all(branch => solve(scene, branch) is :offered(_))
+}
+
+test "a target is found at the limit of the stream's reach, between two whole degrees" {
+  var scene = sample(0, wind: -4)
+  scene.layout.aim = Aim { x: 53, y: 6.4 }
+  expect_to_agree(scene)
+  expect Branch.all.all(branch => solve(scene, branch) is :offered(_))
+  scene.layout.aim.x = 53.2
+  expect Branch.all.all(branch => solve(scene, branch) == :out_of_range)
+}
+
+test "the same goes for a stream with much drag, which the generated scenes once missed" {
+  var scene = sample(16, wind: 16)
+  (scene.model.speed, scene.model.drag) = (50.0, 0.043927322397417985)
+  (scene.truck.nozzle_height, scene.truck.highest_tilt) = (3, 56.1)
+  scene.layout.aim = Aim { x: 4.6, y: 22.6 }
+  expect_to_agree(scene)
+  expect solve(scene, :low) is :offered(_)
+}
+
+test "in still air, a landing point on the nozzle itself is too close" {
+  var scene = sample(10)
+  scene.layout.aim = Aim { x: 10, y: 4 }
+  expect_to_agree(scene)
+  expect Branch.all.all(branch => solve(scene, branch) == :past_limit(-90))
+}
