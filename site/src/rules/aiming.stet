@@ -2,7 +2,7 @@
 // it's offered, so the rules hold whatever the search does.
 import ./flight { Jet }
 import ./geometry { Point, Shape, squared_distance }
-import ./obstacles { Kind, Obstacle, clears, first_hit, until_stopped }
+import ./obstacles { Kind, Obstacle, clears, first_hit, runs_into, until_stopped }
 import ./paths { covers, end_of, may_come_within, up_to }
 import ./scene { Scene }
 import ./touching { a_miss_never_touches, holds }
@@ -42,6 +42,35 @@ pub spec fn is_sound(arc: Arc, scene: Scene) -> Bool {
     and squared_distance(end_of(arc.path), scene.layout.aim.point()) <= 50 * 50
 }
 
+// Whether the reason that's given for a refusal is true. That a target is out of range rests on the
+// search, and is only tested.
+spec fn is_truthful(outcome: Outcome, scene: Scene) -> Bool {
+  match outcome {
+    :no_room => not scene.layout.has_room_for_truck()
+    :past_limit(tilt) => not is_within_limits(tilt, scene) and reaches(tilt, scene)
+    :blocked(kind, _) => any tilt: Degrees { is_blocked_by(kind, tilt, scene) }
+    :offered(_) | :out_of_range => true
+  }
+}
+
+spec fn is_blocked_by(kind: Kind, tilt: Degrees, scene: Scene) -> Bool {
+  is_within_limits(tilt, scene)
+    and reaches(tilt, scene)
+    and runs_into(path_at(tilt, scene), scene.layout.obstacles, kind)
+}
+
+spec fn is_within_limits(tilt: Degrees, scene: Scene) -> Bool {
+  scene.truck.lowest_tilt <= tilt <= scene.truck.highest_tilt
+}
+
+spec fn path_at(tilt: Degrees, scene: Scene) -> List<Point> {
+  up_to(scene.stream(tilt), scene.layout.aim.point())
+}
+
+spec fn reaches(tilt: Degrees, scene: Scene) -> Bool {
+  squared_distance(end_of(path_at(tilt, scene)), scene.layout.aim.point()) <= 50 * 50
+}
+
 // The harm to rule out is water inside something solid, at any point along a sound arc.
 pub proof fn never_inside(
   arc: Arc,
@@ -74,9 +103,17 @@ pub fn solve(scene: Scene, branch: Branch) -> Outcome {
   solve_with(Fan(scene.jet()), scene, branch)
 }
 
+// The two arcs are never swapped. At the limit of the stream's reach, they can be the same.
+pub proof fn low_is_lower(scene: Scene) {
+  claim if solve(scene, :low) returns :offered(low) and solve(scene, :high) returns :offered(high) {
+    low.tilt <= high.tilt
+  }
+}
+
 // This is for callers that solve many scenes with the same jet, and can share its fan.
 pub fn solve_with(fan: Fan, scene: Scene, branch: Branch) -> Outcome {
   claim if result is :offered(arc) { is_sound(arc, scene) and scene.layout.has_room_for_truck() }
+  claim is_truthful(result, scene)
 
   if not scene.layout.has_room_for_truck() { return :no_room }
   tilt = fan.search(scene.jet(), scene.layout.aim_ahead(), branch) else return :out_of_range
@@ -87,12 +124,14 @@ fn judge(scene: Scene, tilt: Degrees) -> Outcome {
   spec candidate = Arc { tilt, path: up_to(scene.stream(tilt), scene.layout.aim.point()) }
   claim (result is :offered(_)) == is_sound(candidate, scene)
   claim if result is :offered(arc) { arc == candidate }
+  claim is_truthful(result, scene)
 
   target = scene.layout.aim.point()
   path = up_to(scene.stream(tilt), target)
   if squared_distance(end_of(path), target) > hit_radius * hit_radius { return :out_of_range }
   if tilt < scene.truck.lowest_tilt or tilt > scene.truck.highest_tilt { return :past_limit(tilt) }
   if first_hit(path, scene.layout.obstacles) is some(hit) {
+    prove is_blocked_by(hit.kind, tilt, scene)
     return :blocked(hit.kind, until_stopped(path, scene.layout.obstacles))
   }
 
@@ -141,6 +180,8 @@ fn search_closely(jet: Jet, target: Point, branch: Branch, degree: Degrees) -> D
 
 // Bisects the degree above this one, and returns the tenth that comes nearest to the target.
 fn refine(jet: Jet, target: Point, branch: Branch, degree: Degrees) -> Degrees {
+  claim degree <= result <= degree + 1
+
   var below = degree, above = degree + 1
   while above - below > 0.1 {
     middle = Degrees.units((below.units + above.units) / 2)

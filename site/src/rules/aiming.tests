@@ -1,6 +1,7 @@
+import ./fine { as_far_as_aim, depth_in, launch, miss, place_of }
 import ./obstacles { Kind, Obstacle }
 import ./paths { covers, end_of, up_to }
-import ./samples { sample }
+import ./samples { busy_scene, sample }
 import ./scene { Scene }
 import ./units { Degrees }
 
@@ -8,7 +9,6 @@ fn tilts(scene: Scene) -> List<Text> {
   Branch.all.filter_map(branch => solve(scene, branch).arc()).map(arc => "{arc.tilt}")
 }
 
-// The tilts in these tests come from a separate program, which bisected a much finer simulation.
 test "both arcs are found in still air, into a headwind from either side, and above the ground" {
   expect tilts(sample(10)) == ["16.6", "59.6"]
 
@@ -20,6 +20,37 @@ test "both arcs are found in still air, into a headwind from either side, and ab
   var raised = sample(20)
   raised.layout.aim.y = 10
   expect tilts(raised) == ["24.5", "65.8"]
+}
+
+test "in the fine simulation, the target lies within a tenth of a degree of each of those tilts" {
+  scene = each(sample(10), sample(20, wind: -12), sample(100, wind: 12), sample(15, wind: -10))
+  arc = solve(scene, each(Branch.low, Branch.high)).arc() else panic("both arcs should reach")
+  landings = [-0.1, 0.1].map(change => launch(scene, F64(arc.tilt) + change).landing())
+  expect min(landings[0], landings[1]) < 60.0 < max(landings[0], landings[1])
+}
+
+// The claims take the model's path and the obstacles' shapes on trust, and this doesn't. The two
+// simulations agree to within 5 cm.
+test "what's said of each arc is true in the fine simulation" (seed: u32) {
+  for scene in List.filled_by(4, i => busy_scene(Int(seed) * 4 + i)) {
+    for branch in Branch.all {
+      match solve(scene, branch) {
+        :offered(arc) => {
+          flown = as_far_as_aim(launch(scene, F64(arc.tilt)).trace(), scene)
+          expect miss(flown[flown.size - 1], scene) <= 0.5
+          expect scene.layout.obstacles.all(it => flown.all(place => depth_in(it, place) <= 0.05))
+        }
+        :past_limit(tilt) => {
+          expect launch(scene, F64(tilt)).trace().any(place => miss(place, scene) <= 0.5)
+        }
+        :blocked(_, path) => {
+          deepest = scene.layout.obstacles.map(it => depth_in(it, place_of(end_of(path)))).max()
+          expect (deepest else panic("nothing is there to block it")).abs() <= 0.1
+        }
+        :out_of_range | :no_room => {}
+      }
+    }
+  }
 }
 
 test "a headwind puts a target out of range" {

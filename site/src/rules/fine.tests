@@ -2,6 +2,7 @@
 // code with the rules. It follows the water through the moving air, where the rules follow it over
 // the ground, and it takes steps of a millisecond by the midpoint method.
 import ./geometry { Point }
+import ./obstacles { Obstacle }
 import ./scene { Scene }
 
 const step = 0.001
@@ -53,6 +54,32 @@ pub fn launch(scene: Scene, tilt: F64, gust: F64 = 0.0) -> Launch {
     from,
     wind: F64(scene.weather.wind) + if faces_left { -gust } else { gust },
     tilt: if faces_left { 180.0 - tilt } else { tilt },
+  }
+}
+
+// The trace as far as where it comes nearest to the scene's landing point.
+pub fn as_far_as_aim(trace: [Place], scene: Scene) -> List<Place> {
+  var nearest = 0, least = miss(trace[0], scene)
+  for i, place in trace {
+    if miss(place, scene) < least { (nearest, least) = (i, miss(place, scene)) }
+  }
+
+  trace[..=nearest]
+}
+
+pub fn miss(place: Place, scene: Scene) -> F64 {
+  place.distance_to(Place { x: F64(scene.layout.aim.x), y: F64(scene.layout.aim.y) })
+}
+
+// How far inside the obstacle a place is, or negative if it's outside.
+pub fn depth_in(obstacle: Obstacle, place: Place) -> F64 {
+  (off, y) = ((place.x - F64(obstacle.at)).abs(), place.y)
+  match obstacle.kind {
+    :fuselage => max(3.0 - off.hypot(y - 5.0), min(1.5 - off, 5.0 - y))
+    :small_fuselage => max(1.9 - off.hypot(y - 3.3), min(0.95 - off, 3.3 - y))
+    :container => min(3.0 - off, 2.6 - y)
+    :fence => min(0.3 - off, 6.0 - y)
+    :tower => min(2.5 - off, 14.0 - y)
   }
 }
 

@@ -47,12 +47,22 @@ pub spec fn clears(path: [Point], obstacles: [Obstacle]) -> Bool {
   }
 }
 
+pub spec fn runs_into(path: [Point], obstacles: [Obstacle], kind: Kind) -> Bool {
+  any i in 1..path.size {
+    any obstacle in obstacles {
+      obstacle.kind == kind and not obstacle.is_missed_by(path[i - 1], path[i])
+    }
+  }
+}
+
 // The path runs into the obstacle on its way to the point at `step`.
 pub data Hit { kind: Kind, step: Size }
 
 pub fn first_hit(path: [Point], obstacles: [Obstacle]) -> Hit? {
   claim (result is none) == clears(path, obstacles)
-  claim if result is some(hit) { 1 <= hit.step < path.size }
+  claim if result is some(hit) {
+    1 <= hit.step < path.size and runs_into(path, obstacles, hit.kind)
+  }
 
   for step in 1..path.size {
     for obstacle in obstacles {
