@@ -3,9 +3,9 @@
 import ./flight { Jet }
 import ./geometry { Point, Shape, squared_distance }
 import ./obstacles { Kind, Obstacle, clears, first_hit, runs_into, until_stopped }
-import ./paths { covers, end_of, may_come_within, up_to }
+import ./paths { Ray, covers, end_of, up_to }
 import ./scene { Scene }
-import ./touching { a_miss_never_touches, holds }
+import ./touching { a_missed_obstacle_is_untouched, holds }
 import ./units { Degrees }
 
 // Tilts go in tenths of a degree, so an arc counts as a hit within this many centimeters.
@@ -86,14 +86,14 @@ pub proof fn never_inside(
   require 1 <= step < arc.path.size and 0 <= part <= whole and whole > 0
   claim not holds(shape, arc.path[step - 1], arc.path[step], part, whole)
 
-  a_miss_never_touches(shape, arc.path[step - 1], arc.path[step], part, whole)
+  a_missed_obstacle_is_untouched(obstacle, shape, arc.path[step - 1], arc.path[step], part, whole)
 }
 
 // A jet's paths at every whole degree, from straight down to straight up.
-pub type Fan { paths: List<List<Point>> }
+pub type Fan { rays: List<Ray> }
 
 pub fn Fan.new(jet: Jet) -> Fan {
-  Fan { paths: List.filled_by(181, i => jet.path(Degrees(i - 90))) }
+  Fan { rays: List.filled_by(181, i => Ray(jet.path(Degrees(i - 90)))) }
 }
 
 pub fn solve(scene: Scene, branch: Branch) -> Outcome {
@@ -141,24 +141,24 @@ fn judge(scene: Scene, tilt: Degrees) -> Outcome {
 // As the nozzle rises, its stream sweeps out over the target, which is the low arc, and then draws
 // back from it, which is the high one.
 fn Fan.search(self, jet: Jet, target: Point, branch: Branch) -> Degrees? {
-  over = outermost_over(@paths, target, branch)
+  over = outermost_over(@rays, target, branch)
     else return search_closely(jet, target, branch, try @nearest_degree(target))
 
   before = if branch == :low { over - 1 } else { over }
   if 0 <= before < 180 { refine(jet, target, branch, Degrees(before - 90)) } else { none }
 }
 
-fn outermost_over(paths: [List<Point>], target: Point, branch: Branch) -> Size? {
+fn outermost_over(rays: [Ray], target: Point, branch: Branch) -> Size? {
   match branch {
-    :low => paths.find_where(path => covers(path, target))
-    :high => paths.find_last_where(path => covers(path, target))
+    :low => rays.find_where(ray => ray.covers(target))
+    :high => rays.find_last_where(ray => ray.covers(target))
   }
 }
 
 // The whole degree whose stream comes nearest to the target, if any is within about a meter.
 fn Fan.nearest_degree(self, target: Point) -> Degrees? {
-  near = List.filled_by(@paths.size, i => i).filter(i => may_come_within(@paths[i], target, 100))
-  Degrees((try near.min_by(i => squared_miss(@paths[i], target))) - 90)
+  near = List.filled_by(@rays.size, i => i).filter(i => @rays[i].may_come_within(target, 100))
+  Degrees((try near.min_by(i => squared_miss(@rays[i].path, target))) - 90)
 }
 
 // Both arcs can lie between two whole degrees. That happens at the limit of the stream's reach, and
@@ -166,13 +166,13 @@ fn Fan.nearest_degree(self, target: Point) -> Degrees? {
 // lie between two tenths, and then they're one arc, which grazes the target.
 fn search_closely(jet: Jet, target: Point, branch: Branch, degree: Degrees) -> Degrees? {
   first = degree.clamp(-89, 89) - 1
-  paths = List.filled_by(21, i => jet.path(first + Degrees.units(i)))
-  if outermost_over(paths, target, branch) is some(over) {
+  rays = List.filled_by(21, i => Ray(jet.path(first + Degrees.units(i))))
+  if outermost_over(rays, target, branch) is some(over) {
     below = first + Degrees.units(if branch == :low { over - 1 } else { over })
     return nearer(jet, target, below)
   }
 
-  misses = paths.map(path => squared_miss(path, target))
+  misses = rays.map(ray => squared_miss(ray.path, target))
   least = try misses.min()
   if least > graze_radius * graze_radius { return none }
   first + Degrees.units(try misses.find(least))

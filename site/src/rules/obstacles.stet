@@ -38,7 +38,12 @@ pub fn Obstacle.shapes(self) -> List<Shape> {
 }
 
 pub fn Obstacle.is_missed_by(self, a: Point, b: Point) -> Bool {
-  @shapes().all(shape => shape.is_missed_by(a, b))
+  @is_far_from(a, b) or @shapes().all(shape => shape.is_missed_by(a, b))
+}
+
+// Most steps of a stream are wholly above an obstacle or to one side, which is quick to see.
+pub fn Obstacle.is_far_from(self, a: Point, b: Point) -> Bool {
+  min(a.y, b.y) > @kind.height or max(a.x, b.x) < @left() or min(a.x, b.x) > @right()
 }
 
 pub spec fn clears(path: [Point], obstacles: [Obstacle]) -> Bool {

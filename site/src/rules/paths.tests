@@ -14,3 +14,20 @@ test "a path is cut between its points" {
   path = [at(0, 100), at(100, 100), at(200, 100), at(300, 0)]
   expect up_to(path, at(140, 90)) == [at(0, 100), at(100, 100), at(140, 100)]
 }
+
+// With so few places, points often fall on a path's corners and on the edges of its bounds.
+type Small = Int where -4 <= it <= 4
+
+test "a ray's shortcuts change no answer" (first: (Small, Small), rest: List<(Small, Small)>) {
+  path = ([first, first] + rest).map(((x, y)) => at(x * 10, y * 10))
+  ray = Ray(path)
+  for x in -55..=55 by 5 {
+    for y in -55..=55 by 5 {
+      point = at(x, y)
+      expect ray.covers(point) == covers(path, point)
+      if squared_distance(end_of(up_to(path, point)), point) <= 10 * 10 {
+        expect ray.may_come_within(point, 10)
+      }
+    }
+  }
+}

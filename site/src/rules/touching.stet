@@ -1,5 +1,6 @@
 // What it means for a line to touch a shape, and the proof that geometry's quick test is safe.
 import ./geometry { Block, Disc, Point, Shape, cross, dot, squared_distance }
+import ./obstacles { Obstacle }
 
 // Whether the shape, with its edge, holds the point that is `part / whole` of the way from a to b.
 // Both sides of each comparison are scaled by `whole`, to stay in integers.
@@ -15,8 +16,53 @@ pub spec fn holds(shape: Shape, a: Point, b: Point, part: Int, whole: Int) -> Bo
   }
 }
 
+pub proof fn a_missed_obstacle_is_untouched(
+  obstacle: Obstacle,
+  shape: Shape,
+  a: Point,
+  b: Point,
+  part: Int,
+  whole: Int,
+) {
+  require 0 <= part <= whole and whole > 0
+  require obstacle.is_missed_by(a, b) and obstacle.shapes().has(shape)
+  claim not holds(shape, a, b, part, whole)
+
+  if obstacle.is_far_from(a, b) {
+    box = Block { left: obstacle.left(), right: obstacle.right(), top: obstacle.kind.height }
+    block_is_untouched(box, a, b, part, whole)
+    stays_in_box(shape, box, a, b, part, whole)
+  } else {
+    a_miss_never_touches(shape, a, b, part, whole)
+  }
+}
+
+proof fn stays_in_box(shape: Shape, box: Block, a: Point, b: Point, part: Int, whole: Int) {
+  require whole > 0
+  require match shape {
+    :block(it) => box.left <= it.left and it.right <= box.right and it.top <= box.top
+    :disc(it) => it.radius >= 0
+      and box.left <= it.center.x - it.radius
+      and it.center.x + it.radius <= box.right
+      and it.center.y + it.radius <= box.top
+  }
+
+  claim if holds(shape, a, b, part, whole) { holds(:block(box), a, b, part, whole) }
+
+  if shape is :disc(disc) and holds(shape, a, b, part, whole) {
+    across = a.x * (whole - part) + b.x * part - disc.center.x * whole
+    up = a.y * (whole - part) + b.y * part - disc.center.y * whole
+    within_radius(across, up, disc.radius * whole)
+  }
+}
+
+proof fn within_radius(x: Int, y: Int, radius: Int) {
+  require radius >= 0 and square(x) + square(y) <= square(radius)
+  claim -radius <= x <= radius and y <= radius
+}
+
 // A line that's said to miss a shape has no point in it, however thin the shape or long the line.
-pub proof fn a_miss_never_touches(shape: Shape, a: Point, b: Point, part: Int, whole: Int) {
+proof fn a_miss_never_touches(shape: Shape, a: Point, b: Point, part: Int, whole: Int) {
   require 0 <= part <= whole and whole > 0
   require shape.is_missed_by(a, b)
   claim not holds(shape, a, b, part, whole)
