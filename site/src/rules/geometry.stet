@@ -12,6 +12,14 @@ pub data Block { left: Centimeters, right: Centimeters, top: Centimeters }
 pub data Disc { center: Point, radius: Centimeters }
 pub type Shape = block(Block) | disc(Disc)
 
+pub fn Shape.grown(self, margin: Centimeters) -> Shape {
+  match self {
+    :block(it) =>
+      :block(Block { left: it.left - margin, right: it.right + margin, top: it.top + margin })
+    :disc(it) => :disc(Disc { ..it, radius: it.radius + margin })
+  }
+}
+
 // Whether the straight line from a to b stays off the shape.
 pub fn Shape.is_missed_by(self, a: Point, b: Point) -> Bool {
   match self {

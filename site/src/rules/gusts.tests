@@ -1,7 +1,8 @@
 import ./aiming { Branch, solve }
 import ./lessons { Lesson }
-import ./obstacles { Kind, Obstacle }
+import ./obstacles { Kind, Obstacle, first_hit }
 import ./samples { sample }
+import ./scene { Aim, Gust }
 
 // The distances come from a separate, finer simulation.
 test "gusts spread the high arc more than the low one, whichever way the truck faces" {
@@ -28,4 +29,18 @@ test "a band strikes something exactly if one of the gusts within it does" {
     gust => first_hit(edge(scene, arc.tilt, gust).path, scene.layout.obstacles) is not none
   )
   expect (band(scene, arc.tilt).strikes is not none) == is_struck
+}
+
+// In this headwind the high arc is blown back onto the landing point. Gusts of 2 to 5 knots from
+// behind drop it on the tower, and stronger ones carry it over.
+fn beside_tower(gust: Gust) -> Scene {
+  var scene = sample(9, wind: -22, gust: gust, obstacles: [Obstacle { kind: :tower, at: 30 }])
+  scene.layout.aim = Aim { x: 24, y: 2 }
+  scene
+}
+
+test "a warning stays when the strongest gusts would carry the stream over the tower" {
+  gust = each(0..=15)
+  expect solve(beside_tower(gust), :high).arc()?.tilt == 62.9
+  expect band(beside_tower(gust), 62.9).strikes == if gust >= 2 { some(Kind.tower) } else { none }
 }

@@ -1,6 +1,6 @@
 // The things on the training ground that a stream has to clear.
 import json { Json }
-import ./geometry { Block, Disc, Point, Shape }
+import ./geometry { Block, Centimeters, Disc, Point, Shape }
 
 pub const ground_length = 120
 
@@ -39,6 +39,10 @@ pub fn Obstacle.shapes(self) -> List<Shape> {
 
 pub fn Obstacle.is_missed_by(self, a: Point, b: Point) -> Bool {
   @is_far_from(a, b) or @shapes().all(shape => shape.is_missed_by(a, b))
+}
+
+pub fn Obstacle.is_missed_widely_by(self, a: Point, b: Point, margin: Centimeters) -> Bool {
+  @shapes().all(shape => shape.grown(margin).is_missed_by(a, b))
 }
 
 // Most steps of a stream are wholly above an obstacle or to one side, which is quick to see.

@@ -1,8 +1,8 @@
 // Where the truck could park and still reach the landing point.
 import ./aiming { Branch, Fan, Outcome, solve, solve_with }
-import ./gusts
 import ./obstacles { Mark, ground_length }
 import ./scene { Layout, Scene }
+import ./strikes { first_strike }
 
 // From a gusty spot the arc is offered, but its gust band strikes something.
 pub type Rating = unworkable | gusty | clear
@@ -49,7 +49,7 @@ fn rate(scene: Scene, outcome: Outcome) -> Rating {
   claim (result != :unworkable) == (outcome is :offered(_))
 
   :offered(arc) = outcome else return :unworkable
-  if gusts.band(scene, arc.tilt).strikes is none { :clear } else { :gusty }
+  if first_strike(scene, arc.tilt) is none { :clear } else { :gusty }
 }
 
 // The marks from `first` to `last`, both included.

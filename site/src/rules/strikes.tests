@@ -1,0 +1,73 @@
+import ./aiming { Branch, solve }
+import ./fine { Place, as_far_as_aim, depth_in, launch }
+import ./obstacles { Obstacle }
+import ./samples { busy_scene, sample }
+
+// The first of the seed's scenes to offer the arc, with its tilt. Each has one more obstacle within
+// 12 m of the landing point, where gusts matter most.
+fn crowded_shot(seed: u32, branch: Branch) -> (Scene, Degrees) {
+  for attempt in 0..1000 {
+    number = Int(seed) * 1000 + attempt
+    var scene = busy_scene(number)
+    at = (scene.layout.aim.x.units / 10 + (Int(seed) + attempt) % 25 - 12).clamp(0, 120)
+    scene.layout.obstacles.push(Obstacle {
+      kind: Kind.all[(Int(seed) / 25 + attempt) % Kind.all.size],
+      at,
+    })
+
+    if solve(scene, branch).arc() is some(arc) { return (scene, arc.tilt) }
+  }
+
+  panic("a thousand busy scenes should offer the arc")
+}
+
+fn deepest(obstacles: [Obstacle], places: [Place]) -> F64 {
+  obstacles.flat_map(obstacle => places.map(place => depth_in(obstacle, place))).max() else -1.0
+}
+
+// The claims cover whole knots, and this covers the gusts in between. It leaves out a graze, since
+// the two simulations only agree to within 5 cm.
+fn expect_true_warning(scene: Scene, tilt: Degrees) {
+  if first_strike(scene, tilt) is some(strike) {
+    named = scene.layout.obstacles.filter(it => it.kind == strike.kind)
+    expect deepest(named, launch(scene, F64(tilt), F64(strike.puff) / 64.0).trace()) >= -0.05
+    return
+  }
+
+  for fifths in -5 * scene.weather.gust..=5 * scene.weather.gust {
+    trace = launch(scene, F64(tilt), F64(fifths) / 5.0).trace()
+    flown = if scene.layout.aim.y == 0 { trace } else { as_far_as_aim(trace, scene) }
+    expect deepest(scene.layout.obstacles, flown) <= 0.05
+  }
+}
+
+test "there's a warning exactly if a gust strikes in the fine simulation" (
+  seed: u32,
+  branch: Branch,
+) {
+  (scene, tilt) = crowded_shot(seed, branch)
+  expect_true_warning(scene, tilt)
+}
+
+test "the crowded scenes have warnings, and arcs without one" {
+  warned = List
+    .filled_by(100, seed => crowded_shot(u32(seed), :high))
+    .count(((scene, tilt)) => first_strike(scene, tilt) is not none)
+  expect 20 <= warned <= 80
+}
+
+test "a fence that no whole knot strikes is found, on either side of the landing point" {
+  (truck_at, wind, at) = each((30, -20, 62), (30, -20, 58), (90, 20, 58), (90, 20, 62))
+  scene = sample(truck_at, wind: wind, gust: 4, obstacles: [Obstacle { kind: :fence, at }])
+  arc = solve(scene, :high).arc() else panic("the high arc should reach")
+  for knots in -4..=4 { expect trial(scene, arc.tilt, knots * 64).strike is none }
+  expect first_strike(scene, arc.tilt)?.kind == Kind.fence
+  expect_true_warning(scene, arc.tilt)
+}
+
+test "of two obstacles, the warning names the one that the weaker gust strikes" {
+  tower = Obstacle { kind: :tower, at: 70 }
+  expect first_strike(sample(10, gust: 8, obstacles: [tower]), 59.6)?.kind == Kind.tower
+  scene = sample(10, gust: 8, obstacles: [tower, Obstacle { kind: :fence, at: 57 }])
+  expect first_strike(scene, 59.6)?.kind == Kind.fence
+}
