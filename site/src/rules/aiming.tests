@@ -1,4 +1,4 @@
-import ./fine { as_far_as_aim, depth_in, launch, miss, place_of }
+import ./fine { aim_of, cut_near, depth_in, launch, place_of }
 import ./obstacles { Kind, Obstacle }
 import ./paths { covers, end_of, up_to }
 import ./samples { busy_scene, sample }
@@ -36,12 +36,14 @@ test "what's said of each arc is true in the fine simulation" (seed: u32) {
     for branch in Branch.all {
       match solve(scene, branch) {
         :offered(arc) => {
-          flown = as_far_as_aim(launch(scene, F64(arc.tilt)).trace(), scene)
-          expect miss(flown[flown.size - 1], scene) <= 0.5
+          flown = cut_near(launch(scene, F64(arc.tilt)).trace(), aim_of(scene))
+          expect flown[flown.size - 1].distance_to(aim_of(scene)) <= 0.5
           expect scene.layout.obstacles.all(it => flown.all(place => depth_in(it, place) <= 0.05))
         }
         :past_limit(tilt) => {
-          expect launch(scene, F64(tilt)).trace().any(place => miss(place, scene) <= 0.5)
+          expect launch(scene, F64(tilt))
+            .trace()
+            .any(place => place.distance_to(aim_of(scene)) <= 0.5)
         }
         :blocked(_, path) => {
           deepest = scene.layout.obstacles.map(it => depth_in(it, place_of(end_of(path)))).max()

@@ -57,18 +57,19 @@ pub fn launch(scene: Scene, tilt: F64, gust: F64 = 0.0) -> Launch {
   }
 }
 
-// The trace as far as where it comes nearest to the scene's landing point.
-pub fn as_far_as_aim(trace: [Place], scene: Scene) -> List<Place> {
-  var nearest = 0, least = miss(trace[0], scene)
+pub fn aim_of(scene: Scene) -> Place {
+  Place { x: F64(scene.layout.aim.x), y: F64(scene.layout.aim.y) }
+}
+
+// The trace as far as where it comes nearest to the target.
+pub fn cut_near(trace: [Place], target: Place) -> List<Place> {
+  var nearest = 0, least = trace[0].distance_to(target)
   for i, place in trace {
-    if miss(place, scene) < least { (nearest, least) = (i, miss(place, scene)) }
+    distance = place.distance_to(target)
+    if distance < least { (nearest, least) = (i, distance) }
   }
 
   trace[..=nearest]
-}
-
-pub fn miss(place: Place, scene: Scene) -> F64 {
-  place.distance_to(Place { x: F64(scene.layout.aim.x), y: F64(scene.layout.aim.y) })
 }
 
 // How far inside the obstacle a place is, or negative if it's outside.

@@ -1,5 +1,5 @@
 import ./aiming { Branch, solve }
-import ./fine { Place, as_far_as_aim, depth_in, launch }
+import ./fine { Place, aim_of, cut_near, depth_in, launch, place_of }
 import ./obstacles { Obstacle }
 import ./samples { busy_scene, sample }
 
@@ -35,10 +35,17 @@ fn expect_true_warning(scene: Scene, tilt: Degrees) {
   }
 
   for fifths in -5 * scene.weather.gust..=5 * scene.weather.gust {
-    trace = launch(scene, F64(tilt), F64(fifths) / 5.0).trace()
-    flown = if scene.layout.aim.y == 0 { trace } else { as_far_as_aim(trace, scene) }
-    expect deepest(scene.layout.obstacles, flown) <= 0.05
+    expect deepest(scene.layout.obstacles, flown(scene, tilt, F64(fifths) / 5.0)) <= 0.05
   }
+}
+
+// If a stream passes meters from a raised target, the simulations can differ by more than 5 cm on
+// where it's nearest. So this follows it as far as both do.
+fn flown(scene: Scene, tilt: Degrees, gust: F64) -> List<Place> {
+  trace = launch(scene, F64(tilt), gust).trace()
+  if scene.layout.aim.y == 0 { return trace }
+  end = end_of(up_to(scene.stream(tilt, gust), scene.layout.aim.point()))
+  cut_near(cut_near(trace, aim_of(scene)), place_of(end))
 }
 
 test "there's a warning exactly if a gust strikes in the fine simulation" (
@@ -47,6 +54,14 @@ test "there's a warning exactly if a gust strikes in the fine simulation" (
 ) {
   (scene, tilt) = crowded_shot(seed, branch)
   expect_true_warning(scene, tilt)
+}
+
+test "a stream that passes nearest to the target just above a hull brings no warning" {
+  var scene =
+    sample(54, wind: -11, gust: 4, obstacles: [Obstacle { kind: :small_fuselage, at: 82 }])
+  (scene.layout.aim.x, scene.layout.aim.y) = (87.9, 5.2)
+  expect first_strike(scene, 59.7) is none
+  expect_true_warning(scene, 59.7)
 }
 
 test "the crowded scenes have warnings, and arcs without one" {
