@@ -25,7 +25,10 @@ test "a band meets the ground as far to each side as its readout says" {
   tab = open_tab("/")
   corners = tab.attribute(css(".branch-high .band"), "points") else ""
   grounded = corners.split(' ').list().filter_map(corner => corner.strip_suffix(",0")?.to_float())
-  expect grounded.map(x => x.round()) == [546.0, 600.0, 654.0]
+
+  // There's a corner for each knot, from 4 ahead to 4 behind.
+  expect grounded.map(x => x.round())
+    == [546.0, 559.0, 573.0, 587.0, 600.0, 614.0, 627.0, 640.0, 654.0]
 }
 
 test "stronger gusts dim a parking lane without shortening it" {

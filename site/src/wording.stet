@@ -54,8 +54,7 @@ pub fn explanation(outcome: Outcome, truck: Truck) -> Text {
 }
 
 pub fn gust_spread(band: Band) -> Text {
-  (first, second) = (band.against.overshoot, band.behind.overshoot)
-  "In gusts, {overshoot(min(first, second))} to {overshoot(max(first, second))}."
+  "In gusts, {overshoot(band.shortest)} to {overshoot(band.longest)}."
 }
 
 fn overshoot(meters: F64) -> Text {

@@ -8,7 +8,9 @@ import ./frame
 pub view Stream(answer: Answer) {
   <g class="stream branch-{answer.branch.name}">
     if answer.band is some(band) {
-      <polygon class="band" points={frame.points(band.outline)}/>
+      for i, outline in band.outlines key i {
+        <polygon class="band" points={frame.points(outline)}/>
+      }
     }
     match answer.outcome {
       :offered(arc) => <Offered arc={arc} branch={answer.branch}/>

@@ -1,15 +1,16 @@
 import ./aiming { Branch, solve }
+import ./fine { aim_of, cut_near, launch }
 import ./lessons { Lesson }
 import ./obstacles { Kind, Obstacle, first_hit }
-import ./samples { sample }
+import ./samples { crowded_shot, sample }
 import ./scene { Aim, Gust }
 
 // The distances come from a separate, finer simulation.
 test "gusts spread the high arc more than the low one, whichever way the truck faces" {
   scene = sample(each(10, 110), gust: 5)
   (low, high) = (band(scene, 16.6), band(scene, 59.6))
-  expect low.against.overshoot.is_near(-2.88, 0.03) and low.behind.overshoot.is_near(2.79, 0.03)
-  expect high.against.overshoot.is_near(-6.91, 0.03) and high.behind.overshoot.is_near(6.69, 0.03)
+  expect low.shortest.is_near(-2.88, 0.03) and low.longest.is_near(2.79, 0.03)
+  expect high.shortest.is_near(-6.91, 0.03) and high.longest.is_near(6.69, 0.03)
 }
 
 test "a fence that both edges miss is struck if it stands between them" {
@@ -43,4 +44,41 @@ test "a warning stays when the strongest gusts would carry the stream over the t
   gust = each(0..=15)
   expect solve(beside_tower(gust), :high).arc()?.tilt == 62.9
   expect band(beside_tower(gust), 62.9).strikes == if gust >= 2 { some(Kind.tower) } else { none }
+}
+
+test "the band still takes in the streams that fall on the tower" {
+  [falling, rising] = band(beside_tower(10), 62.9).outlines else panic("it should have two parts")
+  expect falling.has(Point { x: 2978, y: 153 }) and falling.has(Point { x: 3693, y: 240 })
+  expect rising.all(point => point.x <= 1139)
+}
+
+test "near the top of a stream, a weak gust can go long though both of the strongest fall short" {
+  var scene = sample(13, wind: -27, gust: 10)
+  scene.layout.aim = Aim { x: 26, y: 29.1 }
+  expect edge(scene, 63.6, each(-10.0, 10.0)).overshoot < -0.7
+  expect band(scene, 63.6).longest.is_near(0.67, 0.03)
+}
+
+test "stronger gusts never narrow the spread or the band" (seed: u32, branch: Branch) {
+  (scene, tilt) = crowded_shot(seed, branch)
+  var calmer = copy scene
+  calmer.weather.gust /= 2
+  (weaker, stronger) = (band(calmer, tilt), band(scene, tilt))
+  expect stronger.shortest <= weaker.shortest and stronger.longest >= weaker.longest
+  for knots in -scene.weather.gust..=scene.weather.gust {
+    end = end_of(edge(scene, tilt, F64(knots)).path)
+    expect stronger.outlines.any(outline => outline.has(end))
+  }
+}
+
+test "the spread is as wide as in the fine simulation" (seed: u32, branch: Branch) {
+  (scene, tilt) = crowded_shot(seed, branch)
+  misses = List.filled_by(2 * scene.weather.gust + 1, i => {
+    trace = launch(scene, F64(tilt), F64(i - scene.weather.gust)).trace()
+    flown = if scene.layout.aim.y == 0 { trace } else { cut_near(trace, aim_of(scene)) }
+    flown[flown.size - 1].distance_to(aim_of(scene))
+  })
+
+  spread = band(scene, tilt)
+  expect max(spread.shortest.abs(), spread.longest.abs()).is_near(misses.max() else 0.0, 0.05)
 }

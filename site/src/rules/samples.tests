@@ -1,4 +1,5 @@
 import random
+import ./aiming { Branch, solve }
 import ./flight { Model }
 import ./obstacles { Kind, Mark, Obstacle }
 import ./scene { Aim, Gust, Layout, Scene, Truck, Weather, Wind }
@@ -47,4 +48,22 @@ pub fn busy_scene(seed: Int) -> Scene {
   }
 
   scene
+}
+
+// The first of the seed's scenes to offer the arc, with its tilt. Each has one more obstacle within
+// 12 m of the landing point, where gusts matter most.
+pub fn crowded_shot(seed: u32, branch: Branch) -> (Scene, Degrees) {
+  for attempt in 0..1000 {
+    number = Int(seed) * 1000 + attempt
+    var scene = busy_scene(number)
+    at = (scene.layout.aim.x.units / 10 + (Int(seed) + attempt) % 25 - 12).clamp(0, 120)
+    scene.layout.obstacles.push(Obstacle {
+      kind: Kind.all[(Int(seed) / 25 + attempt) % Kind.all.size],
+      at,
+    })
+
+    if solve(scene, branch).arc() is some(arc) { return (scene, arc.tilt) }
+  }
+
+  panic("a thousand busy scenes should offer the arc")
 }

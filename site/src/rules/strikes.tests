@@ -1,25 +1,7 @@
 import ./aiming { Branch, solve }
 import ./fine { Place, aim_of, cut_near, depth_in, launch, place_of }
 import ./obstacles { Obstacle }
-import ./samples { busy_scene, sample }
-
-// The first of the seed's scenes to offer the arc, with its tilt. Each has one more obstacle within
-// 12 m of the landing point, where gusts matter most.
-fn crowded_shot(seed: u32, branch: Branch) -> (Scene, Degrees) {
-  for attempt in 0..1000 {
-    number = Int(seed) * 1000 + attempt
-    var scene = busy_scene(number)
-    at = (scene.layout.aim.x.units / 10 + (Int(seed) + attempt) % 25 - 12).clamp(0, 120)
-    scene.layout.obstacles.push(Obstacle {
-      kind: Kind.all[(Int(seed) / 25 + attempt) % Kind.all.size],
-      at,
-    })
-
-    if solve(scene, branch).arc() is some(arc) { return (scene, arc.tilt) }
-  }
-
-  panic("a thousand busy scenes should offer the arc")
-}
+import ./samples { crowded_shot, sample }
 
 fn deepest(obstacles: [Obstacle], places: [Place]) -> F64 {
   obstacles.flat_map(obstacle => places.map(place => depth_in(obstacle, place))).max() else -1.0
