@@ -19,10 +19,14 @@ live fan = Fan(@jet)
 pub live arcs = Branch.all.map(branch => answer(branch))
 pub live offered = @arcs.filter(it => it.outcome is :offered(_)).map(it => it.branch)
 
-pub live lanes =
-  Branch.all.map(branch => Lane { branch, ratings: parking.survey(@unparked, branch) })
+live survey = parking.survey(@unparked)
 
-pub live spots = parking.either(@lanes[0].ratings, @lanes[1].ratings)
+pub live lanes: List<Lane> = [
+  Lane { branch: :low, ratings: @survey.low },
+  Lane { branch: :high, ratings: @survey.high },
+]
+
+pub live spots = @survey.either
 
 pub live longest = reach.longest(@jet, @truck)
 pub live longest_in_still_air = reach.longest(@still_jet, @truck)

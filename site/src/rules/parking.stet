@@ -13,18 +13,33 @@ pub fn parked_at(scene: Scene, mark: Mark) -> Scene {
   Scene { ..scene, layout: Layout { ..scene.layout, truck_at: mark } }
 }
 
-// Rates every mark on the ground.
-pub fn survey(scene: Scene, branch: Branch) -> List<Rating> {
-  // A mark is workable exactly if a truck that's parked there is offered the arc.
-  claim result.size == ground_length + 1
-  claim every mark in 0..=ground_length {
-    if solve(parked_at(scene, mark), branch) returns there {
-      (result[mark] != :unworkable) == (there is :offered(_))
+// A rating for every mark on the ground, for each arc and for the better of the two.
+pub data Survey { low: List<Rating>, high: List<Rating>, either: List<Rating> }
+
+// Whether the rating says just what the page would say of that arc, with the truck parked there.
+spec fn is_rated(rating: Rating, parked: Scene, branch: Branch) -> Bool {
+  if solve(parked, branch) returns there { matches(rating, parked, there) }
+}
+
+spec fn matches(rating: Rating, scene: Scene, outcome: Outcome) -> Bool {
+  :offered(arc) = outcome else return rating == :unworkable
+  rating != :unworkable
+    and if first_strike(scene, arc.tilt) returns strike {
+      (rating == :gusty) == (strike is not none)
     }
+}
+
+pub fn survey(scene: Scene) -> Survey {
+  claim result.low.size == ground_length + 1 and result.high.size == ground_length + 1
+  claim every mark in 0..=ground_length { is_rated(result.low[mark], parked_at(scene, mark), :low) }
+  claim every mark in 0..=ground_length {
+    is_rated(result.high[mark], parked_at(scene, mark), :high)
   }
 
-  // The jet only changes where the truck turns round, so two fans serve every mark.
-  var ratings = List<Rating>()
+  claim is_better_of(result.either, result.low, result.high)
+
+  // The jet only changes where the truck turns round, so two fans serve every mark and both arcs.
+  var low = List<Rating>(), high = List<Rating>()
   var tailwind = scene.weather.wind
   var fan = Fan(scene.jet_in(tailwind))
   for mark in 0..=ground_length {
@@ -37,19 +52,39 @@ pub fn survey(scene: Scene, branch: Branch) -> List<Rating> {
       fan = Fan(scene.jet_in(tailwind))
     }
 
-    outcome = solve_with(fan, parked, branch)
-    prove if solve(parked, branch) returns alone { identical(alone, outcome) }
-    ratings.push(rate(parked, outcome))
+    low.push(rate(fan, parked, :low))
+    high.push(rate(fan, parked, :high))
   }
 
-  ratings
+  Survey { either: better_of(low, high), low, high }
 }
 
-fn rate(scene: Scene, outcome: Outcome) -> Rating {
-  claim (result != :unworkable) == (outcome is :offered(_))
+fn rate(fan: Fan, parked: Scene, branch: Branch) -> Rating {
+  proved require identical(fan, Fan(parked.jet()))
+  claim is_rated(result, parked, branch)
 
+  outcome = solve_with(fan, parked, branch)
+  prove if solve(parked, branch) returns alone { identical(alone, outcome) }
   :offered(arc) = outcome else return :unworkable
-  if first_strike(scene, arc.tilt) is none { :clear } else { :gusty }
+  if first_strike(parked, arc.tilt) is none { :clear } else { :gusty }
+}
+
+spec fn is_better_of(either: [Rating], low: [Rating], high: [Rating]) -> Bool {
+  either.size == low.size and every mark in 0..low.size {
+    (either[mark] == :clear) == (low[mark] == :clear or high[mark] == :clear)
+      and (either[mark] == :unworkable) == (low[mark] == :unworkable and high[mark] == :unworkable)
+  }
+}
+
+fn better_of(low: [Rating], high: [Rating]) -> List<Rating> {
+  require low.size == high.size
+  claim is_better_of(result, low, high)
+
+  List.filled_by(low.size, mark => if Int(low[mark]) > Int(high[mark]) {
+    low[mark]
+  } else {
+    high[mark]
+  })
 }
 
 // The marks from `first` to `last`, both included.
@@ -78,15 +113,6 @@ pub fn stretches(ratings: [Rating], wanted: [Rating]) -> List<Stretch> {
 
   if first < ratings.size { found.push(Stretch { first, last: ratings.size - 1 }) }
   found
-}
-
-// The better of the two arcs' ratings at each mark.
-pub fn either(low: [Rating], high: [Rating]) -> List<Rating> {
-  List.filled_by(low.size, mark => if Int(low[mark]) > Int(high[mark]) {
-    low[mark]
-  } else {
-    high[mark]
-  })
 }
 
 pub fn nearest_workable(ratings: [Rating], from: Mark) -> Mark? {

@@ -1,4 +1,3 @@
-import ./aiming { Branch }
 import ./obstacles { Obstacle }
 import ./samples { sample }
 import ./scene { Scene }
@@ -11,14 +10,14 @@ fn spans(ratings: [Rating]) -> List<(Int, Int)> {
 // and 23.1 m at the highest. With that wind behind it, those are 12.3 m, 73.0 m and 49.2 m.
 test "the workable stretches run from the tilt limits to the longest throw on each side" {
   scene = sample(0, wind: -10)
-  expect spans(survey(scene, :low)) == [(10, 48), (73, 120)]
-  expect spans(survey(scene, :high)) == [(10, 36), (110, 120)]
+  expect spans(survey(scene).low) == [(10, 48), (73, 120)]
+  expect spans(survey(scene).high) == [(10, 36), (110, 120)]
 }
 
 test "a spot is gusty if only the gust band strikes" {
   scene = sample(0, gust: 5, obstacles: [Obstacle { kind: :fence, at: 65 }])
-  (low, high) = (survey(scene, :low), survey(scene, :high))
-  expect low[10] == :clear and high[10] == :gusty and either(high, low)[10] == :clear
+  rated = survey(scene)
+  expect rated.low[10] == :clear and rated.high[10] == :gusty and rated.either[10] == :clear
 }
 
 test "the nearest workable mark may be on either side, or missing" {
@@ -27,6 +26,6 @@ test "the nearest workable mark may be on either side, or missing" {
   expect nearest_workable([:unworkable], 0) is none
 }
 
-test "any scene can be surveyed without a panic" (scene: Scene, branch: Branch) {
-  expect survey(scene, branch).size == 121
+test "any scene can be surveyed without a panic" (scene: Scene) {
+  expect survey(scene).either.size == 121
 }
