@@ -145,7 +145,7 @@ fn Fan.search(self, jet: Jet, target: Point, branch: Branch) -> Degrees? {
     else return search_closely(jet, target, branch, try @nearest_degree(target))
 
   before = if branch == :low { over - 1 } else { over }
-  if 0 <= before < 180 { refine(jet, target, branch, Degrees(before - 90)) } else { none }
+  if 0 <= before < 180 { @refine(jet, target, branch, before) } else { none }
 }
 
 fn outermost_over(rays: [Ray], target: Point, branch: Branch) -> Size? {
@@ -169,7 +169,8 @@ fn search_closely(jet: Jet, target: Point, branch: Branch, degree: Degrees) -> D
   rays = List.filled_by(21, i => Ray(jet.path(first + Degrees.units(i))))
   if outermost_over(rays, target, branch) is some(over) {
     below = first + Degrees.units(if branch == :low { over - 1 } else { over })
-    return nearer(jet, target, below)
+    above = below + 0.1
+    return if is_nearer(jet.path(above), jet.path(below), target) { above } else { below }
   }
 
   misses = rays.map(ray => squared_miss(ray.path, target))
@@ -178,31 +179,28 @@ fn search_closely(jet: Jet, target: Point, branch: Branch, degree: Degrees) -> D
   first + Degrees.units(try misses.find(least))
 }
 
-// Bisects the degree above this one, and returns the tenth that comes nearest to the target.
-fn refine(jet: Jet, target: Point, branch: Branch, degree: Degrees) -> Degrees {
-  claim degree <= result <= degree + 1
+// Bisects the degree between this ray and the next, and returns the tenth that comes nearest to the
+// target.
+fn Fan.refine(self, jet: Jet, target: Point, branch: Branch, index: Size) -> Degrees {
+  claim Degrees(index - 90) <= result <= Degrees(index - 89)
 
-  var below = degree, above = degree + 1
+  var below = Degrees(index - 90), below_path = @rays[index].path
+  var above = Degrees(index - 89), above_path = @rays[index + 1].path
   while above - below > 0.1 {
     middle = Degrees.units((below.units + above.units) / 2)
-    if covers(jet.path(middle), target) == (branch == :low) {
-      above = middle
+    path = jet.path(middle)
+    if covers(path, target) == (branch == :low) {
+      (above, above_path) = (middle, path)
     } else {
-      below = middle
+      (below, below_path) = (middle, path)
     }
   }
 
-  nearer(jet, target, below)
+  if is_nearer(above_path, below_path, target) { above } else { below }
 }
 
-// This tilt or the tenth above it, whichever comes nearer to the target.
-fn nearer(jet: Jet, target: Point, below: Degrees) -> Degrees {
-  above = below + 0.1
-  if squared_miss(jet.path(below), target) <= squared_miss(jet.path(above), target) {
-    below
-  } else {
-    above
-  }
+fn is_nearer(path: [Point], other: [Point], target: Point) -> Bool {
+  squared_miss(path, target) < squared_miss(other, target)
 }
 
 fn squared_miss(path: [Point], target: Point) -> Int {
