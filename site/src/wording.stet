@@ -2,7 +2,7 @@
 import ./rules/aiming { Branch, Outcome }
 import ./rules/attack { Attack }
 import ./rules/gusts { Band }
-import ./rules/parking { Rating, stretches, workable }
+import ./rules/parking { Rating, Span, distances }
 import ./rules/scene { Aim, Layout, Truck }
 import ./rules/units { Meters, meters_per_second_in_a_knot }
 
@@ -68,14 +68,8 @@ pub fn against_still_air(gain: Meters) -> Text {
 
 // The workable distances from the landing point, with a sentence for each side that has any.
 pub fn parking_distances(spots: [Rating], aim: Aim) -> List<Text> {
-  // Marks up to this one are to the left of the landing point, or right under it.
-  last_left = aim.x.units / 10
-  left = stretches(spots[..=last_left], workable)
-    .reversed()
-    .map(it => span(aim.x - Meters(it.last), aim.x - Meters(it.first)))
-  gap = Meters(last_left + 1) - aim.x
-  right = stretches(spots[last_left + 1..], workable)
-    .map(it => span(gap + Meters(it.first), gap + Meters(it.last)))
+  found = distances(spots, aim)
+  (left, right) = (found.left.map(span), found.right.map(span))
 
   var sentences = List<Text>()
   if not left.is_empty() { sentences.push("{left.join(", ")} m to its left.") }
@@ -83,8 +77,8 @@ pub fn parking_distances(spots: [Rating], aim: Aim) -> List<Text> {
   sentences
 }
 
-fn span(near: Meters, far: Meters) -> Text {
-  (if near == far { "{near}" } else { "{near}–{far}" }).replace(".0", "")
+fn span(it: Span) -> Text {
+  (if it.near == it.far { "{it.near}" } else { "{it.near}–{it.far}" }).replace(".0", "")
 }
 
 pub fn attack_report(attack: Attack, truck: Truck, is_open: Bool) -> Text {
