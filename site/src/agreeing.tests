@@ -1,0 +1,129 @@
+// No claim says what a view draws. So these open the page on generated scenes, read its answers
+// back, and compare them with parking the truck on each mark in turn.
+import json
+import test_tabs { BrowserTab, css, open_tab }
+import ./reading { number_in, place_of, readout, text_of }
+import ./rules/aiming { Branch, solve }
+import ./rules/obstacles { Obstacle }
+import ./rules/parking { parked_at }
+import ./rules/samples { busy_scene, sample }
+import ./rules/scene { Aim, Scene }
+import ./rules/strikes { first_strike }
+
+with test_tabs
+
+fn open_on(scene: Scene) -> BrowserTab {
+  tab = open_tab("/")
+  tab.store(:local, "drill", "\{\"scene\":{json.encode(scene)},\"throws\":[]\}")
+  tab.reload()
+  tab
+}
+
+// The class that the arc's lane should have where the truck is parked.
+fn lane_class(parked: Scene, branch: Branch) -> Text {
+  arc = solve(parked, branch).arc() else return "track"
+  if first_strike(parked, arc.tilt) is none { "clear" } else { "gusty" }
+}
+
+// The class of the topmost strip on each mark, or "" if there's none.
+fn painted(tab: BrowserTab, group: Str) -> List<Text> {
+  var classes = List<Text>.filled(121, "")
+  for n in 1..=tab.count(css("{group} > rect")) {
+    strip = "{group} > rect:nth-of-type({n})"
+    (some(x), some(width), some(class)) = (
+      number_in(tab, strip, "x"),
+      number_in(tab, strip, "width"),
+      tab.attribute(css(strip), "class"),
+    ) else panic("a strip has a place and a class")
+    for mark in 0..=120 {
+      if x <= F64(mark * 10) <= x + width { classes[mark] = class }
+    }
+  }
+
+  classes
+}
+
+// The marks that sentences such as "0.5–2.5, 7.5 m to its left." send the truck to.
+fn marks_in(sentences: [Text], aim: Aim) -> List<Int> {
+  var marks = List<Int>()
+  for sentence in sentences {
+    (spans, some(side)) = sentence.cut_text(" m to its ") else continue
+    sign = if side == "left." { -1.0 } else { 1.0 }
+    for span in spans.split_text(", ") {
+      (near, far) = span.cut_text("–")
+      ends = [near, far else near].filter_map(it => it.to_float()).map(it => F64(aim.x) + sign * it)
+      expect ends.size == 2 and ends.all(it => it.is_near(it.round(), 0.001))
+      (first, last) = (min(ends[0], ends[1]), max(ends[0], ends[1]))
+      for mark in first.round().to_int_clamped()..=last.round().to_int_clamped() {
+        marks.push(mark)
+      }
+    }
+  }
+
+  marks.sorted()
+}
+
+fn expect_true_arcs(tab: BrowserTab, scene: Scene) {
+  for branch in Branch.all {
+    (arc, lines) = (solve(scene, branch).arc(), readout(tab, "arc-{branch.name}"))
+    expect lines[0].strip_suffix("°") == arc.map(it => "{it.tilt}")
+    expect tab.count(css(".branch-{branch.name} .arc")) == Int(arc is not none)
+    expect tab.is_visible("Spray the {branch.name} arc") == (arc is not none)
+    expect lines.any(line => line.starts_with("A gust can"))
+      == (lane_class(scene, branch) == "gusty")
+  }
+
+  is_unreachable = Branch.all.all(branch => solve(scene, branch).arc() is none)
+  expect tab.is_visible("Unreachable") == is_unreachable
+  expect (text_of(tab, "verdict") == "Unreachable from here") == is_unreachable
+}
+
+fn expect_true_parking(tab: BrowserTab, scene: Scene) {
+  lanes =
+    Branch.all.map(branch => List.filled_by(121, at => lane_class(parked_at(scene, at), branch)))
+  expect painted(tab, ".lanes .branch-low") == lanes[0]
+  expect painted(tab, ".lanes .branch-high") == lanes[1]
+
+  marks = List.filled_by(121, at => at).filter(at => lanes.any(lane => lane[at] != "track"))
+  expect painted(tab, ".lanes")
+    == List<Text>.filled_by(121, at => if marks.has(at) { "workable" } else { "" })
+  expect marks_in(readout(tab, "parking"), scene.layout.aim) == marks
+  expect tab.is_visible("It can't be reached from anywhere on this ground.") == marks.is_empty()
+
+  from = scene.layout.truck_at
+  nearest = marks.min_by(at => (at - from).abs()) else from
+  expect tab.count(css("#parking button")) == Int(nearest != from)
+  if nearest != from {
+    tab.click("Drive {(nearest - from).abs()} m to a workable spot")
+    expect place_of(tab, "Truck") == "{nearest}" and not tab.is_visible("Unreachable")
+    expect_true_arcs(tab, parked_at(scene, nearest))
+  }
+}
+
+test "the page's arcs and parking are those that the rules give, and follow the wind" {
+  set_time_limit(120s)
+
+  // Between them, these drive left and right, stay put, have nowhere to park and dim both lanes.
+  var scene = busy_scene(each(3, 4, 5, 6, 9, 11))
+  tab = open_on(scene)
+  expect_true_arcs(tab, scene)
+  scene.weather.wind = -scene.weather.wind
+  tab.type("Wind", "{scene.weather.wind}")
+  expect_true_arcs(tab, scene)
+  expect_true_parking(tab, scene)
+}
+
+test "the page keeps its warning of the tower as the gusts grow" {
+  var scene = sample(9, wind: -22, gust: 1, obstacles: [Obstacle { kind: :tower, at: 30 }])
+  scene.layout.aim = Aim { x: 24, y: 2 }
+  tab = open_on(scene)
+  expect readout(tab, "arc-high").size == 3 and painted(tab, ".lanes .branch-high")[9] == "clear"
+  for gust in [5, 10, 15] {
+    tab.type("Gusts", "{gust}")
+    expect readout(tab, "arc-high").last() == "A gust can put it on the drill tower."
+    expect painted(tab, ".lanes .branch-high")[9] == "gusty"
+  }
+
+  // The strongest gusts from each side come nearest on their way up, and are drawn apart.
+  expect tab.count(css(".branch-high .band")) == 3
+}
