@@ -19,6 +19,11 @@ pub fn Attack.spray(edit self, ms: Size, tank: Liters, flow: LitersPerMinute, is
   claim @drops_used <= max(tank * drops_in_a_liter, old @drops_used)
   claim @drops_used - old @drops_used == (@elapsed_ms - old @elapsed_ms) * flow
 
+  // The water runs for the whole time, unless the tank is too low for another millisecond.
+  claim old @elapsed_ms <= @elapsed_ms <= old @elapsed_ms + ms
+  claim @elapsed_ms == old @elapsed_ms + ms or @drops_used + flow > tank * 60_000
+  claim @soaked_ms - old @soaked_ms == if is_on_target { @elapsed_ms - old @elapsed_ms } else { 0 }
+
   time = min(ms, @ms_left(tank, flow))
   @elapsed_ms += time
   @drops_used += time * flow

@@ -56,11 +56,30 @@ pub fn Layout.is_in_pan(self, point: Point) -> Bool {
 
 // Whether the truck stands clear of the fire and of every obstacle.
 pub fn Layout.has_room_for_truck(self) -> Bool {
+  // The truck takes up the ten meters behind its nozzle, on the side away from the landing point.
+  spec start = if @aim.x >= Meters(@truck_at) { @truck_at * 100 - 1000 } else { @truck_at * 100 }
+  claim result == every x in start..start + 1000 { is_open_at(self, x) }
+
   front = @truck_at * 100
   back = front - @facing() * truck_length
   (left, right) = (min(front, back), max(front, back))
   is_off_fire = right <= @fire_at * 100 - pan_radius or left >= @fire_at * 100 + pan_radius
+
+  // Where the truck overlaps something, these name a centimeter that both stand on.
+  prove is_off_fire or not is_open_at(self, max(left, @fire_at * 100 - pan_radius))
+  prove every obstacle in @obstacles {
+    right <= obstacle.left()
+      or left >= obstacle.right()
+      or not is_open_at(self, max(left, obstacle.left()))
+  }
+
   is_off_fire and @obstacles.all(obstacle => right <= obstacle.left() or left >= obstacle.right())
+}
+
+// Whether nothing stands on the centimeter of ground to the right of x.
+spec fn is_open_at(layout: Layout, x: Int) -> Bool {
+  not layout.fire_at * 100 - 200 <= x < layout.fire_at * 100 + 200
+    and every obstacle in layout.obstacles { not obstacle.left() <= x < obstacle.right() }
 }
 
 pub fn Scene.tailwind(self) -> Wind { @weather.wind * @layout.facing() }

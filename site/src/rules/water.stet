@@ -10,6 +10,7 @@ pub fn seconds_available(tank: Liters, flow: LitersPerMinute) -> Int {
   // The crew is never promised water that isn't there, and less than a second's worth is left over.
   claim result >= 0 and result * flow <= tank * 60
   claim (result + 1) * flow > tank * 60
+  claim never panics
 
   tank * 60 / flow
 }
