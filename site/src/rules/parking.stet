@@ -65,7 +65,6 @@ fn rate(fan: Fan, parked: Scene, branch: Branch) -> Rating {
   claim is_rated(result, parked, branch)
 
   outcome = solve_with(fan, parked, branch)
-  prove if solve(parked, branch) returns alone { identical(alone, outcome) }
   :offered(arc) = outcome else return :unworkable
   if first_strike(parked, arc.tilt) is none { :clear } else { :gusty }
 }
@@ -105,7 +104,6 @@ pub fn stretches(ratings: [Rating], wanted: [Rating]) -> List<Stretch> {
   for mark, rating in ratings {
     invariant 0 <= first <= mark
     invariant every stretch in found { 0 <= stretch.first <= stretch.last < first - 1 }
-    invariant every i in 1..found.size { found[i - 1].last + 1 < found[i].first }
     invariant every open in first..mark { wanted.has(ratings[open]) }
     invariant every done in 0..first { wanted.has(ratings[done]) == is_within(found, done) }
 

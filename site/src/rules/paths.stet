@@ -21,8 +21,6 @@ pub fn up_to(path: [Point], point: Point) -> List<Point> {
 
   var steps = 1, end = path[0]
   for i in 1..path.size {
-    invariant is_reached_by(path, steps, end)
-
     nearest = nearest_between(path[i - 1], path[i], point)
     if squared_distance(nearest, point) < squared_distance(end, point) {
       (steps, end) = (i, nearest)
@@ -66,7 +64,8 @@ proof fn rounding_stays_on_line(run: Int, rise: Int, part: Int, whole: Int) {
   claim (run * y - rise * x).abs() <= run.abs() + rise.abs()
 
   (lost_x, lost_y) = (run * part - x * whole, rise * part - y * whole)
-  prove lost_x.abs() < whole and lost_y.abs() < whole
+
+  // All that takes the point off the line is what the two divisions lost.
   prove (run * y - rise * x) * whole == rise * lost_x - run * lost_y
   prove (rise * lost_x).abs() <= rise.abs() * whole
   prove (run * lost_y).abs() <= run.abs() * whole

@@ -30,6 +30,8 @@ pub proof fn a_missed_obstacle_is_untouched(
 
   if obstacle.is_far_from(a, b) {
     box = Block { left: obstacle.left(), right: obstacle.right(), top: obstacle.kind.height }
+
+    // The line misses this box, and the shape stands inside it.
     block_is_untouched(box, a, b, part, whole)
     stays_in_box(shape, box, a, b, part, whole)
   } else {
@@ -87,6 +89,8 @@ proof fn block_is_untouched(block: Block, a: Point, b: Point, part: Int, whole: 
   (run, rise, depth) = (b.x - a.x, b.y - a.y, block.top * whole - y)
   prove cross(a, b, Point { x: block.left, y: block.top }) * whole
     == run * depth - rise * (block.left * whole - x)
+
+  // The same goes for the right one.
   prove cross(a, b, Point { x: block.right, y: block.top }) * whole
     == run * depth - rise * (block.right * whole - x)
 }
