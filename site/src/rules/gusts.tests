@@ -13,6 +13,15 @@ test "gusts spread the high arc more than the low one, whichever way the truck f
   expect high.shortest.is_near(-6.91, 0.03) and high.longest.is_near(6.69, 0.03)
 }
 
+test "above the ground too, a gust from ahead leaves the stream short, and one from behind long" {
+  var scene = sample(each(20, 100), gust: 5)
+  scene.layout.aim.y = 10
+  tilt: Degrees = each(24.5, 65.8)
+  for knots in 1..=5 {
+    expect edge(scene, tilt, F64(-knots)).overshoot < 0.0 < edge(scene, tilt, F64(knots)).overshoot
+  }
+}
+
 test "a fence that both edges miss is struck if it stands between them" {
   scene = sample(10, gust: 5, obstacles: [Obstacle { kind: :fence, at: 62 }])
   expect band(scene, 59.6).strikes == Kind.fence

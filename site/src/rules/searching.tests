@@ -113,7 +113,7 @@ test "a target is found at the limit of the stream's reach, between two whole de
   scene.layout.aim = Aim { x: 53, y: 6.4 }
   expect_to_agree(scene)
   expect Branch.all.all(branch => solve(scene, branch) is :offered(_))
-  scene.layout.aim.x = 53.2
+  scene.layout.aim.x = each(53.1, 53.2)
   expect Branch.all.all(branch => solve(scene, branch) == :out_of_range)
 }
 

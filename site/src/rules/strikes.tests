@@ -2,6 +2,7 @@ import ./aiming { Branch, solve }
 import ./fine { Place, aim_of, cut_near, depth_in, launch, place_of }
 import ./obstacles { Obstacle }
 import ./samples { crowded_shot, sample }
+import ./scene { Aim }
 
 fn deepest(obstacles: [Obstacle], places: [Place]) -> F64 {
   obstacles.flat_map(obstacle => places.map(place => depth_in(obstacle, place))).max() else -1.0
@@ -60,6 +61,36 @@ test "a fence that no whole knot strikes is found, on either side of the landing
   for knots in -4..=4 { expect trial(scene, arc.tilt, knots * 64).strike is none }
   expect first_strike(scene, arc.tilt)?.kind == Kind.fence
   expect_true_warning(scene, arc.tilt)
+}
+
+test "a fence that's anywhere within the band on the ground is found" {
+  (truck_at, at) = (each(28..=40), each(56..=64))
+  scene = sample(truck_at, wind: -20, gust: 4, obstacles: [Obstacle { kind: :fence, at }])
+  arc = solve(scene, :high).arc() else return
+  (near, far) = (launch(scene, F64(arc.tilt), -4.0), launch(scene, F64(arc.tilt), 4.0))
+  expect near.landing() < F64(at) < far.landing()
+  expect first_strike(scene, arc.tilt)?.kind == Kind.fence
+}
+
+// Each of these is struck only between two whole knots, and off the line between those two ends.
+test "a strike is found where the streams' ends curve or jump" {
+  (truck_at, wind, gust, aim, obstacle, tilt) = each(
+    (45, -14, 13, Aim { x: 71.5, y: 2.6 }, Obstacle { kind: :container, at: 70 }, Degrees(62.9)),
+    (12, -37, 8, Aim { x: 14.3, y: 3.3 }, Obstacle { kind: :container, at: 19 }, Degrees(55.9)),
+    (
+      8,
+      -16,
+      15,
+      Aim { x: 49.2, y: 5.6 },
+      Obstacle { kind: :small_fuselage, at: 38 },
+      Degrees(38.4),
+    ),
+  )
+  var scene = sample(truck_at, wind: wind, gust: gust, obstacles: [obstacle])
+  scene.layout.aim = aim
+  for knots in -gust..=gust { expect trial(scene, tilt, knots * 64).strike is none }
+  expect first_strike(scene, tilt)?.kind == obstacle.kind
+  expect_true_warning(scene, tilt)
 }
 
 test "of two obstacles, the warning names the one that the weaker gust strikes" {
