@@ -96,5 +96,22 @@ test "whatever the stream sweeps over within its limits is offered" (given: Scen
   (jet, target) = (scene.jet(), scene.layout.aim_ahead())
   sweep =
     List.filled_by(highest - lowest + 1, i => covers(jet.path(Degrees.units(lowest + i)), target))
-  if sweep.has(true) and sweep.has(false) { expect not tilts(scene).is_empty() }
+
+  // Rounding can make the stream at a limit seem to cross a target that it only grazes.
+  is_excused = Branch.all.any(branch => solve(scene, branch) is :past_limit(_))
+    and [lowest, highest].any(
+      limit => squared_miss(jet.path(Degrees.units(limit)), target) <= 2 * 2
+    )
+  if sweep.has(true) and sweep.has(false) { expect not tilts(scene).is_empty() or is_excused }
+}
+
+test "an arc is refused if only rounding takes it over the target within the limits" {
+  var scene = sample(2, wind: -20)
+  (scene.model.speed, scene.model.drag) = (19.62, 0.05)
+  (scene.truck.nozzle_height, scene.truck.lowest_tilt, scene.truck.highest_tilt) = (9.6, -0.2, 0)
+  (scene.layout.aim.x, scene.layout.aim.y) = (10, 3.5)
+  expect covers(scene.stream(-0.2), scene.layout.aim.point())
+  expect launch(scene, -0.2).trace().last_where(place => place.y >= 3.5).map(it => it.x < 10.0)
+    == true
+  expect Branch.all.all(branch => solve(scene, branch) is :past_limit(_))
 }
