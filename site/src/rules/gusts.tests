@@ -22,6 +22,16 @@ test "above the ground too, a gust from ahead leaves the stream short, and one f
   }
 }
 
+test "a stream that's still rising is long if it passes above the target" {
+  var scene = sample(35, gust: 10)
+  scene.layout.aim.y = 20
+  arc = solve(scene, :low).arc() else panic("the low arc should reach")
+  expect arc.path.max_by(point => point.y) == end_of(arc.path)
+
+  // A tailwind flattens a rising stream, so it's the gust from ahead that lifts it over the target.
+  expect edge(scene, arc.tilt, 10.0).overshoot < 0.0 < edge(scene, arc.tilt, -10.0).overshoot
+}
+
 test "a fence that both edges miss is struck if it stands between them" {
   scene = sample(10, gust: 5, obstacles: [Obstacle { kind: :fence, at: 62 }])
   expect band(scene, 59.6).strikes == Kind.fence

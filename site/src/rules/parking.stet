@@ -11,6 +11,13 @@ pub type Rating = unworkable | gusty | clear
 pub const workable: List<Rating> = [:gusty, :clear]
 
 pub fn parked_at(scene: Scene, mark: Mark) -> Scene {
+  // The claims below rely on this moving the truck, and nothing else.
+  claim result.layout.truck_at == mark
+  claim identical(scene, Scene {
+    ..result,
+    layout: Layout { ..result.layout, truck_at: scene.layout.truck_at },
+  })
+
   Scene { ..scene, layout: Layout { ..scene.layout, truck_at: mark } }
 }
 

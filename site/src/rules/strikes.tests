@@ -72,10 +72,11 @@ test "a fence that's anywhere within the band on the ground is found" {
   expect first_strike(scene, arc.tilt)?.kind == Kind.fence
 }
 
-// Each of these is struck only between two whole knots, and off the line between those two ends.
+// Each of these is struck only by a small part of the gusts between two whole knots.
 test "a strike is found where the streams' ends curve or jump" {
   (truck_at, wind, gust, aim, obstacle, tilt) = each(
     (45, -14, 13, Aim { x: 71.5, y: 2.6 }, Obstacle { kind: :container, at: 70 }, Degrees(62.9)),
+    (97, 15, 7, Aim { x: 75.1, y: 4.5 }, Obstacle { kind: :fence, at: 74 }, Degrees(65.6)),
     (12, -37, 8, Aim { x: 14.3, y: 3.3 }, Obstacle { kind: :container, at: 19 }, Degrees(55.9)),
     (
       8,
