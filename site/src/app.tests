@@ -67,7 +67,7 @@ test "the shading begins where the longest throw just reaches, and the truck can
   tab = open_tab("/")
   expect number_in(tab, ".workable:first-of-type", "x") == 95.0
 
-  // Into 20 knots the longest throw is 40.5 m, so the first workable mark is at 20 m.
+  // Into 20 knots the longest throw is 40.6 m, so the first workable mark is at 20 m.
   tab.type("Wind", "-20")
   expect number_in(tab, ".workable:first-of-type", "x") == 195.0
   tab.click("Drive 5 m to a workable spot")

@@ -6,8 +6,8 @@ fn spans(ratings: [Rating]) -> List<(Int, Int)> {
   stretches(ratings, [:gusty, :clear]).map(stretch => (stretch.first, stretch.last))
 }
 
-// By a separate simulation, into 10 knots the stream goes 11.9 m at the lowest tilt, 50.5 m at best
-// and 23.1 m at the highest. With that wind behind it, those are 12.3 m, 73.0 m and 49.2 m.
+// By the fine simulation, into 10 knots the stream goes 11.9 m at the lowest tilt, 50.5 m at best
+// and 23.1 m at the highest. With that wind behind it, those are 12.3 m, 73.0 m and 49.1 m.
 test "the workable stretches run from the tilt limits to the longest throw on each side" {
   scene = sample(0, wind: -10)
   expect spans(survey(scene).low) == [(10, 48), (73, 120)]
