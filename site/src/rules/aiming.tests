@@ -115,3 +115,12 @@ test "an arc is refused if only rounding takes it over the target within the lim
     == true
   expect Branch.all.all(branch => solve(scene, branch) is :past_limit(_))
 }
+
+test "an arc is refused if its water passes just over the landing point and hits a wall" {
+  var scene = sample(44, obstacles: [Obstacle { kind: :fence, at: 70 }])
+  scene.layout.aim.x = 69.6
+  expect end_of(scene.stream(-1.0)).x >= scene.layout.obstacles[0].left()
+  expect solve(scene, :low) is :blocked(:fence, _)
+  scene.layout.aim.x = 69.5
+  expect solve(scene, :low) is :offered(_)
+}
