@@ -89,6 +89,14 @@ pub proof fn never_inside(
   a_missed_obstacle_is_untouched(obstacle, shape, arc.path[step - 1], arc.path[step], part, whole)
 }
 
+// Water that's aimed at the ground has to get there, and not just pass near the landing point.
+pub proof fn lands_unhindered(scene: Scene, branch: Branch) {
+  require scene.layout.aim.y == 0
+  claim if solve(scene, branch) returns :offered(arc) {
+    clears(scene.stream(arc.tilt), scene.layout.obstacles)
+  }
+}
+
 // A jet's paths at every whole degree, from straight down to straight up.
 pub type Fan { rays: List<Ray> }
 
