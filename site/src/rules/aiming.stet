@@ -38,6 +38,7 @@ pub fn Outcome.arc(self) -> Arc? {
 pub spec fn is_sound(arc: Arc, scene: Scene) -> Bool {
   scene.truck.lowest_tilt <= arc.tilt <= scene.truck.highest_tilt
     and clears(arc.path, scene.layout.obstacles)
+    and (scene.layout.aim.y > 0 or clears(scene.stream(arc.tilt), scene.layout.obstacles))
     and arc.path == up_to(scene.stream(arc.tilt), scene.layout.aim.point())
     and squared_distance(end_of(arc.path), scene.layout.aim.point()) <= 50 * 50
 }
@@ -56,7 +57,8 @@ spec fn is_truthful(outcome: Outcome, scene: Scene) -> Bool {
 spec fn is_blocked_by(kind: Kind, tilt: Degrees, scene: Scene) -> Bool {
   is_within_limits(tilt, scene)
     and reaches(tilt, scene)
-    and runs_into(path_at(tilt, scene), scene.layout.obstacles, kind)
+    and (runs_into(path_at(tilt, scene), scene.layout.obstacles, kind)
+      or (scene.layout.aim.y == 0 and runs_into(scene.stream(tilt), scene.layout.obstacles, kind)))
 }
 
 spec fn is_within_limits(tilt: Degrees, scene: Scene) -> Bool {
@@ -134,13 +136,17 @@ fn judge(scene: Scene, tilt: Degrees) -> Outcome {
   claim if result is :offered(arc) { arc == candidate }
   claim is_truthful(result, scene)
 
-  target = scene.layout.aim.point()
-  path = up_to(scene.stream(tilt), target)
+  (target, stream) = (scene.layout.aim.point(), scene.stream(tilt))
+  path = up_to(stream, target)
   if squared_distance(end_of(path), target) > hit_radius * hit_radius { return :out_of_range }
   if tilt < scene.truck.lowest_tilt or tilt > scene.truck.highest_tilt { return :past_limit(tilt) }
-  if first_hit(path, scene.layout.obstacles) is some(hit) {
+
+  // A shallow stream is still in the air where it passes nearest to a point on the ground.
+  goes_on = target.y == 0 and first_hit(path, scene.layout.obstacles) is none
+  flown = if goes_on { stream } else { path }
+  if first_hit(flown, scene.layout.obstacles) is some(hit) {
     prove is_blocked_by(hit.kind, tilt, scene)
-    return :blocked(hit.kind, until_stopped(path, scene.layout.obstacles))
+    return :blocked(hit.kind, until_stopped(flown, scene.layout.obstacles))
   }
 
   :offered(Arc { tilt, path })

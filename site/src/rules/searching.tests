@@ -41,8 +41,12 @@ fn crossings(tries: [Try], branch: Branch) -> List<Degrees> {
 fn outcome_at(scene: Scene, tilt: Degrees) -> Outcome {
   if not scene.truck.lowest_tilt <= tilt <= scene.truck.highest_tilt { return :past_limit(tilt) }
   path = up_to(scene.stream(tilt), scene.layout.aim.point())
-  hit = first_hit(path, scene.layout.obstacles) else return :offered(Arc { tilt, path })
-  :blocked(hit.kind, until_stopped(path, scene.layout.obstacles))
+  for flown in [path, if scene.layout.aim.y == 0 { scene.stream(tilt) } else { path }] {
+    hit = first_hit(flown, scene.layout.obstacles) else continue
+    return :blocked(hit.kind, until_stopped(flown, scene.layout.obstacles))
+  }
+
+  :offered(Arc { tilt, path })
 }
 
 fn expect_to_agree(scene: Scene) {
