@@ -100,3 +100,11 @@ test "of two obstacles, the warning names the one that the weaker gust strikes" 
   scene = sample(10, gust: 8, obstacles: [tower, Obstacle { kind: :fence, at: 57 }])
   expect first_strike(scene, 59.6)?.kind == Kind.fence
 }
+
+test "a gust that blows the stream back onto a fence, short of a raised target, brings a warning" {
+  var scene = sample(34, wind: -20, gust: 8, obstacles: [Obstacle { kind: :fence, at: 49 }])
+  scene.layout.aim = Aim { x: 60, y: 2.8 }
+  expect solve(scene, :high).arc()?.tilt == 55.5
+  expect end_of(scene.stream_until_stopped(55.5, -8.0)) == Point { x: 4930, y: 440 }
+  expect first_strike(scene, 55.5)?.kind == Kind.fence
+}
