@@ -1,8 +1,10 @@
+import random
 import ./aiming { Branch, solve }
 import ./fine { Place, aim_of, cut_near, depth_in, launch, place_of }
 import ./obstacles { Obstacle }
 import ./samples { crowded_shot, sample }
 import ./scene { Aim }
+import ./units { Meters }
 
 fn deepest(obstacles: [Obstacle], places: [Place]) -> F64 {
   obstacles.flat_map(obstacle => places.map(place => depth_in(obstacle, place))).max() else -1.0
@@ -107,4 +109,32 @@ test "a gust that blows the stream back onto a fence, short of a raised target, 
   expect solve(scene, :high).arc()?.tilt == 55.5
   expect end_of(scene.stream_until_stopped(55.5, -8.0)) == Point { x: 4930, y: 440 }
   expect first_strike(scene, 55.5)?.kind == Kind.fence
+}
+
+// This doesn't cut a stream where it's nearest to the target, as the rules and `flown` do.
+test "water that falls short of a raised target can't strike above it without a warning" (
+  seed: u32,
+) {
+  var rng = random.new(Int(seed))
+  for _ in 0..10 {
+    facing = if rng.chance(0.5) { 1 } else { -1 }
+    (ahead, headwind) = (rng.between(10, 35), rng.between(15, 35))
+    var scene = sample(60 - facing * ahead, wind: -facing * headwind, gust: rng.between(4, 15))
+    scene.layout.aim.y = Meters.units(rng.between(1, 50))
+    aim = aim_of(scene)
+    arc = solve(scene, :high).arc() else continue
+
+    // A fence goes up where the strongest gust from ahead comes down to the target's height.
+    trace = launch(scene, F64(arc.tilt), F64(-scene.weather.gust)).trace()
+    above = trace[..=trace.find_last_where(place => place.y > aim.y) else continue]
+    down = above[above.size - 1]
+    if (aim.x - down.x) * F64(facing) < 1.0 or trace.any(it => it.distance_to(aim) < 0.6) {
+      continue
+    }
+
+    scene.layout.obstacles = [Obstacle { kind: :fence, at: down.x.round().to_int_clamped(0, 120) }]
+    if deepest(scene.layout.obstacles, above) > 0.05 {
+      expect first_strike(scene, arc.tilt)?.kind == Kind.fence
+    }
+  }
 }
