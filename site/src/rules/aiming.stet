@@ -9,7 +9,7 @@ import ./touching { a_missed_obstacle_is_untouched, holds }
 import ./units { Degrees }
 
 // Tilts go in tenths of a degree, so an arc counts as a hit within this many centimeters.
-const hit_radius = 50
+pub const hit_radius = 50
 
 // A stream that never sweeps over the target has to come this near, which is half of the step by
 // which a landing point moves.

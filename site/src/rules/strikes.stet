@@ -1,7 +1,8 @@
 // Whether a gust can put the stream on an obstacle while the nozzle is held still.
-import ./geometry { Point }
+import ./aiming { hit_radius }
+import ./geometry { Point, squared_distance }
 import ./obstacles { Kind, clears, first_hit, runs_into }
-import ./paths { end_of, up_to }
+import ./paths { down_to, end_of, up_to }
 import ./scene { Gust, Scene, Weather }
 import ./units { Degrees }
 
@@ -18,8 +19,19 @@ pub fn as_far_as(take stream: List<Point>, target: Point) -> List<Point> {
   if target.y == 0 { stream } else { up_to(stream, target) }
 }
 
+// The part of a gust's stream that has to clear the obstacles.
 fn path_in(scene: Scene, tilt: Degrees, puff: Puff) -> List<Point> {
-  as_far_as(scene.stream(tilt, F64(puff) / F64(puffs_in_a_knot)), scene.layout.aim.point())
+  target = scene.layout.aim.point()
+  stream = scene.stream(tilt, F64(puff) / F64(puffs_in_a_knot))
+  near = as_far_as(stream, target)
+  if squared_distance(end_of(near), target) <= hit_radius * hit_radius { return near }
+
+  // A stream that's being blown back is nearest while it's still high up, and can then come down on
+  // something in front of the target.
+  down = down_to(stream, target.y) else return near
+  falls_short = (target.x - end_of(down).x) * scene.layout.facing() > 0
+  goes_farther = end_of(near).y > target.y or down.size > near.size
+  if falls_short and goes_farther { down } else { near }
 }
 
 spec fn is_real(strike: Strike, scene: Scene, tilt: Degrees) -> Bool {
@@ -62,6 +74,7 @@ data Trial { puff: Puff, end: Point, strike: Strike? }
 
 fn trial(scene: Scene, tilt: Degrees, puff: Puff) -> Trial {
   claim result.puff == puff
+  claim if result.strike is none { clears(path_in(scene, tilt, puff), scene.layout.obstacles) }
   claim if result.strike is some(strike) { strike.puff == puff and is_real(strike, scene, tilt) }
 
   path = path_in(scene, tilt, puff)

@@ -77,7 +77,6 @@ test "a fence that's anywhere within the band on the ground is found" {
 // Each of these is struck only by a small part of the gusts between two whole knots.
 test "a strike is found where the streams' ends curve or jump" {
   (truck_at, wind, gust, aim, obstacle, tilt) = each(
-    (45, -14, 13, Aim { x: 71.5, y: 2.6 }, Obstacle { kind: :container, at: 70 }, Degrees(62.9)),
     (97, 15, 7, Aim { x: 75.1, y: 4.5 }, Obstacle { kind: :fence, at: 74 }, Degrees(65.6)),
     (12, -37, 8, Aim { x: 14.3, y: 3.3 }, Obstacle { kind: :container, at: 19 }, Degrees(55.9)),
     (
@@ -94,6 +93,14 @@ test "a strike is found where the streams' ends curve or jump" {
   for knots in -gust..=gust { expect trial(scene, tilt, knots * 64).strike is none }
   expect first_strike(scene, tilt)?.kind == obstacle.kind
   expect_true_warning(scene, tilt)
+}
+
+test "a gust that falls short of a target on a container's roof strikes the roof" {
+  var scene = sample(45, wind: -14, gust: 13, obstacles: [Obstacle { kind: :container, at: 70 }])
+  scene.layout.aim = Aim { x: 71.5, y: 2.6 }
+  expect trial(scene, 62.9, -3 * 64).strike?.kind == Kind.container
+  expect first_strike(scene, 62.9)?.kind == Kind.container
+  expect_true_warning(scene, 62.9)
 }
 
 test "of two obstacles, the warning names the one that the weaker gust strikes" {
