@@ -19,3 +19,9 @@ test "a stream stops at the face of a fence" {
   [_, _, end] = until_stopped(level_path(500), yard) else panic("it should have three points")
   expect 1470 <= end.x <= 1486
 }
+
+test "of two obstacles within one step, the nearer is the one that's hit" {
+  (tower, fence) = (Obstacle { kind: :tower, at: 58 }, Obstacle { kind: :fence, at: 55 })
+  step = [Point { x: 5450, y: 220 }, Point { x: 5560, y: 180 }]
+  expect first_hit(step, each([tower, fence], [fence, tower]))?.kind == Kind.fence
+}
