@@ -1,4 +1,9 @@
+import random
+import ./fine { depth_in, place_of }
 import ./geometry { Point }
+import ./paths { end_of }
+import ./samples { sample }
+import ./units { Degrees }
 
 const yard = [Obstacle { kind: :fuselage, at: 30 }, Obstacle { kind: :fence, at: 15 }]
 
@@ -24,4 +29,22 @@ test "of two obstacles within one step, the nearer is the one that's hit" {
   (tower, fence) = (Obstacle { kind: :tower, at: 58 }, Obstacle { kind: :fence, at: 55 })
   step = [Point { x: 5450, y: 220 }, Point { x: 5560, y: 180 }]
   expect first_hit(step, each([tower, fence], [fence, tower]))?.kind == Kind.fence
+}
+
+test "a stream stops on the obstacle that's named, however closely they stand" (seed: u32) {
+  var rng = random.new(Int(seed))
+  for _ in 0..20 {
+    crowd = List.filled_by(3, _ => Obstacle {
+      kind: Kind.all[rng.below(Kind.all.size)],
+      at: rng.between(56, 64),
+    })
+
+    stream = sample(rng.between(0, 120)).stream(Degrees.units(rng.between(-150, 700)))
+    hit = first_hit(stream, crowd) else continue
+    if crowd.any(it => depth_in(it, place_of(stream[0])) >= 0.0) { continue }
+
+    end = place_of(end_of(until_stopped(stream, crowd)))
+    expect crowd.any(it => it.kind == hit.kind and depth_in(it, end).abs() <= 0.05)
+    expect crowd.all(it => depth_in(it, end) <= 0.05)
+  }
 }
