@@ -1,6 +1,6 @@
 // The things on the training ground that a stream has to clear.
 import json { Json }
-import ./geometry { Block, Centimeters, Disc, Point, Shape }
+import ./geometry { Block, Centimeters, Disc, Point, Shape, squared_distance }
 
 pub const ground_length = 120
 
@@ -64,8 +64,8 @@ pub spec fn runs_into(path: [Point], obstacles: [Obstacle], kind: Kind) -> Bool 
   }
 }
 
-// The path runs into the obstacle on its way to the point at `step`.
-pub data Hit { kind: Kind, step: Size }
+// On its way to the point at `step`, the path runs into the obstacle at `place`.
+pub data Hit { kind: Kind, step: Size, place: Point }
 
 pub fn first_hit(path: [Point], obstacles: [Obstacle]) -> Hit? {
   claim (result is none) == clears(path, obstacles)
@@ -74,24 +74,32 @@ pub fn first_hit(path: [Point], obstacles: [Obstacle]) -> Hit? {
   }
 
   for step in 1..path.size {
-    for obstacle in obstacles {
-      if not obstacle.is_missed_by(path[step - 1], path[step]) {
-        return Hit { kind: obstacle.kind, step }
-      }
-    }
+    (a, b) = (path[step - 1], path[step])
+    if obstacles.all(it => it.is_missed_by(a, b)) { continue }
+
+    // A step is long enough to go through a fence and into what stands behind it.
+    struck = obstacles.filter(it => not it.is_missed_by(a, b))
+    first = struck.min_by(it => squared_distance(a, it.contact(a, b))) else panic("one is struck")
+    return Hit { kind: first.kind, step, place: first.contact(a, b) }
   }
 
   none
 }
 
-// The path as far as the surface of the first obstacle that it hits, to within a few centimeters.
-pub fn until_stopped(path: [Point], obstacles: [Obstacle]) -> List<Point> {
-  hit = first_hit(path, obstacles) else return path
-  var outside = path[hit.step - 1], beyond = path[hit.step]
-  for _ in 0..6 {
+// Where the line from a to b, which has to hit the obstacle, meets its surface, to within a few
+// centimeters.
+fn Obstacle.contact(self, a: Point, b: Point) -> Point {
+  var outside = a, beyond = b
+  for _ in 0..8 {
     middle = Point { x: (outside.x + beyond.x) / 2, y: (outside.y + beyond.y) / 2 }
-    if first_hit([outside, middle], obstacles) is none { outside = middle } else { beyond = middle }
+    if @is_missed_by(outside, middle) { outside = middle } else { beyond = middle }
   }
 
-  path[..hit.step] + [beyond]
+  beyond
+}
+
+// The path as far as the surface of the first obstacle that it hits.
+pub fn until_stopped(path: [Point], obstacles: [Obstacle]) -> List<Point> {
+  hit = first_hit(path, obstacles) else return path
+  path[..hit.step] + [hit.place]
 }

@@ -10,8 +10,8 @@ const yard = [Obstacle { kind: :fuselage, at: 30 }, Obstacle { kind: :fence, at:
 fn level_path(y: Int) -> List<Point> { List.filled_by(5, i => Point { x: i * 1000, y }) }
 
 test "the first obstacle along the path is the one that's hit, whatever their order" {
-  expect first_hit(level_path(500), yard) == Hit { kind: :fence, step: 2 }
-  expect first_hit(level_path(800), yard) == Hit { kind: :fuselage, step: 3 }
+  expect first_hit(level_path(500), yard) is some(Hit { kind: :fence, step: 2, .. })
+  expect first_hit(level_path(800), yard) is some(Hit { kind: :fuselage, step: 3, .. })
   expect first_hit(level_path(801), yard) is none
   expect first_hit(level_path(0), []) is none
 }
