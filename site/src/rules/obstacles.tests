@@ -48,3 +48,9 @@ test "a stream stops on the obstacle that's named, however closely they stand" (
     expect crowd.all(it => depth_in(it, end) <= 0.05)
   }
 }
+
+test "a stream that only clips a container's corner stops at that corner" {
+  step = [Point { x: 5718, y: 299 }, Point { x: 5677, y: 209 }]
+  end = end_of(until_stopped(step, [Obstacle { kind: :container, at: 60 }]))
+  expect squared_distance(end, Point { x: 5700, y: 260 }) <= 5 * 5
+}
