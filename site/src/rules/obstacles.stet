@@ -4,6 +4,9 @@ import ./geometry { Block, Centimeters, Disc, Point, Shape, squared_distance }
 
 pub const ground_length = 120
 
+// A step of a stream is about 3 m at most, so a part of one is about a centimeter.
+const parts_in_a_step = 256
+
 // A place on the ground, in meters from its left end.
 pub type Mark = Int where 0 <= it <= ground_length
 
@@ -89,13 +92,26 @@ pub fn first_hit(path: [Point], obstacles: [Obstacle]) -> Hit? {
 // Where the line from a to b, which has to hit the obstacle, meets its surface, to within a few
 // centimeters.
 fn Obstacle.contact(self, a: Point, b: Point) -> Point {
-  var outside = a, beyond = b
-  for _ in 0..8 {
-    middle = Point { x: (outside.x + beyond.x) / 2, y: (outside.y + beyond.y) / 2 }
-    if @is_missed_by(outside, middle) { outside = middle } else { beyond = middle }
+  var outside = 0, beyond = parts_in_a_step
+  while beyond - outside > 1 {
+    middle = (outside + beyond) / 2
+
+    // Without the margin, rounding could take the line off a corner that it only clips.
+    if @is_missed_widely_by(a, part_way(a, b, middle), 2) {
+      outside = middle
+    } else {
+      beyond = middle
+    }
   }
 
-  beyond
+  part_way(a, b, beyond)
+}
+
+fn part_way(a: Point, b: Point, parts: Int) -> Point {
+  Point {
+    x: a.x + (b.x - a.x) * parts / parts_in_a_step,
+    y: a.y + (b.y - a.y) * parts / parts_in_a_step,
+  }
 }
 
 // The path as far as the surface of the first obstacle that it hits.

@@ -22,7 +22,7 @@ test "water can't pass through a fuselage's stand" {
 
 test "a stream stops at the face of a fence" {
   [_, _, end] = until_stopped(level_path(500), yard) else panic("it should have three points")
-  expect 1470 <= end.x <= 1486
+  expect (end.x - 1470).abs() <= 2
 }
 
 test "of two obstacles within one step, the nearer is the one that's hit" {

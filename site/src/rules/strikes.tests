@@ -114,7 +114,7 @@ test "a gust that blows the stream back onto a fence, short of a raised target, 
   var scene = sample(34, wind: -20, gust: 8, obstacles: [Obstacle { kind: :fence, at: 49 }])
   scene.layout.aim = Aim { x: 60, y: 2.8 }
   expect solve(scene, :high).arc()?.tilt == 55.5
-  expect end_of(scene.stream_until_stopped(55.5, -8.0)) == Point { x: 4930, y: 441 }
+  expect end_of(scene.stream_until_stopped(55.5, -8.0)) == Point { x: 4932, y: 442 }
   expect first_strike(scene, 55.5)?.kind == Kind.fence
 }
 
