@@ -84,3 +84,13 @@ test "the arrow keys move a piece, and Shift moves it further" {
   tab.press_in("Landing point", "up")
   expect text_of(tab, "aiming") == "Aiming 39.0 m away and 1.0 m up"
 }
+
+test "an interrupted touch puts the wind back" {
+  tab = open_tab("/")
+  tab.resize(390, 800)
+  tab.finger_down("Wind", 130.0, 8.0)
+  tab.finger_move("Wind", 300.0, 8.0)
+  expect text_of(tab, "wind").contains("tailwind")
+  tab.cancel_touch()
+  expect tab.value("Wind") == "-10" and text_of(tab, "wind") == "10 kt headwind (5.1 m/s)"
+}
