@@ -94,3 +94,22 @@ test "an interrupted touch puts the wind back" {
   tab.cancel_touch()
   expect tab.value("Wind") == "-10" and text_of(tab, "wind") == "10 kt headwind (5.1 m/s)"
 }
+
+test "however a touch on a slider ends, what's shown is what's saved" {
+  sliders = ["Wind", "Gusts", "Nozzle speed", "Drag"]
+  (slider, is_interrupted) = (sliders[each(0..4)], each(false, true))
+  tab = open_tab("/")
+  tab.resize(1280, 1500)
+  expect tab.count(css("input[type=range]")) == sliders.size
+
+  before = tab.value(slider)
+  tab.finger_down(slider, 100.0, 8.0)
+  tab.finger_move(slider, 400.0, 8.0)
+  expect tab.value(slider) != before
+  if is_interrupted { tab.cancel_touch() } else { tab.finger_up() }
+
+  shown = (tab.value(slider), readout(tab, "arc-high"))
+  expect (shown.0 == before) == is_interrupted
+  tab.reload()
+  expect (tab.value(slider), readout(tab, "arc-high")) == shown
+}
