@@ -26,7 +26,8 @@ fn press(event: KeyEvent) {
 }
 
 view Page() {
-  <main on.keydown={press(event)}>
+  // A slider whose touch is interrupted gets no change event, so its preview would stay on show.
+  <main on.keydown={press(event)} on.touchcancel={drill.abandon()}>
     <header class="row">
       <hgroup>
         <h1>"Water Stream Reach"</h1>

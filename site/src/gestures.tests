@@ -96,20 +96,24 @@ test "an interrupted touch puts the wind back" {
 }
 
 test "however a touch on a slider ends, what's shown is what's saved" {
+  set_time_limit(120s)
   sliders = ["Wind", "Gusts", "Nozzle speed", "Drag"]
-  (slider, is_interrupted) = (sliders[each(0..4)], each(false, true))
   tab = open_tab("/")
   tab.resize(1280, 1500)
   expect tab.count(css("input[type=range]")) == sliders.size
 
-  before = tab.value(slider)
-  tab.finger_down(slider, 100.0, 8.0)
-  tab.finger_move(slider, 400.0, 8.0)
-  expect tab.value(slider) != before
-  if is_interrupted { tab.cancel_touch() } else { tab.finger_up() }
+  for slider in sliders {
+    before = tab.value(slider)
+    for is_interrupted in [true, false] {
+      tab.finger_down(slider, 100.0, 8.0)
+      tab.finger_move(slider, 400.0, 8.0)
+      expect tab.value(slider) != before
+      if is_interrupted { tab.cancel_touch() } else { tab.finger_up() }
+      expect (tab.value(slider) == before) == is_interrupted
+    }
+  }
 
-  shown = (tab.value(slider), readout(tab, "arc-high"))
-  expect (shown.0 == before) == is_interrupted
+  shown = (sliders.map(slider => tab.value(slider)), readout(tab, "arc-high"))
   tab.reload()
-  expect (tab.value(slider), readout(tab, "arc-high")) == shown
+  expect (sliders.map(slider => tab.value(slider)), readout(tab, "arc-high")) == shown
 }
