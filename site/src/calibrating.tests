@@ -87,3 +87,16 @@ test "each throw keeps the nozzle height that it was measured from" {
   add_throw(tab, "30", "0", "63")
   expect column(tab, 3) == ["4.0", "4.0", "4.0", "4.0", "4.0", "9.0"]
 }
+
+test "a throw that's being entered outlasts a visit to set the nozzle's height" {
+  tab = open_tab("/")
+  tab.type("Throw's tilt (°)", "30")
+  tab.type("Its tailwind (kt)", "-12")
+  tab.click("Truck setup")
+  tab.type("Nozzle height (m)", "9")
+  tab.click("Fit the model")
+  tab.type("Its distance (m)", "50")
+  tab.click("Add throw")
+  expect [1, 2, 3, 4].map(number => column(tab, number).last() else "")
+    == ["30.0°", "-12", "9.0", "50.0"]
+}
