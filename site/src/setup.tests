@@ -64,3 +64,30 @@ test "new obstacles stand apart in the stream's way, and all can be removed" {
   expect tab.is_visible("The ground is clear. Add something to throw over.")
   expect text_of(tab, "verdict") == "Both arcs reach"
 }
+
+test "every field keeps what's typed in it while the other tabs are visited" {
+  set_time_limit(120s)
+  topics = ["Fit the model", "Truck setup", "Obstacles"]
+  fields = [
+    (0, "Throw's tilt (°)", "12.5"),
+    (0, "Its tailwind (kt)", "-7"),
+    (0, "Its distance (m)", "40.5"),
+    (1, "Nozzle height (m)", "5.5"),
+    (1, "Lowest tilt (°)", "-9.5"),
+    (1, "Highest tilt (°)", "60.5"),
+    (1, "Water in the tank (L)", "900"),
+    (1, "Flow (L/min)", "800"),
+  ]
+
+  tab = open_tab("/")
+  for i, topic in topics {
+    tab.click(topic)
+    expect tab.count(css("input:not([type=range])")) == fields.count(it => it.0 == i)
+    for (_, label, text) in fields.filter(it => it.0 == i) { tab.type(label, text) }
+  }
+
+  for (i, label, text) in fields {
+    tab.click(topics[i])
+    expect tab.value(label) == text
+  }
+}
