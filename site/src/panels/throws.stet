@@ -70,11 +70,12 @@ pub view ThrowTable() {
   </data_table.Table>
 }
 
-pub view ThrowForm() {
-  var tilt: ThrowTilt? = none
-  var tailwind: Wind? = 0
-  var distance: Distance? = none
+// The form's entries are kept outside it, since it goes whenever another tab is opened.
+var tilt: ThrowTilt? = none
+var tailwind: Wind? = 0
+var distance: Distance? = none
 
+pub view ThrowForm() {
   fn entered() -> Throw? {
     height = drill.current.truck.nozzle_height
     Throw { tilt: try @tilt, tailwind: try @tailwind, height, distance: try @distance }
