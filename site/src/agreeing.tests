@@ -1,8 +1,7 @@
 // No claim says what a view draws. So these open the page on generated scenes, read its answers
 // back, and compare them with parking the truck on each mark in turn.
-import json
-import test_tabs { BrowserTab, css, open_tab }
-import ./reading { number_in, place_of, readout, text_of }
+import test_tabs { BrowserTab, css }
+import ./reading { open_on, painted, place_of, readout, text_of }
 import ./rules/aiming { Branch, solve }
 import ./rules/obstacles { Obstacle }
 import ./rules/parking { parked_at }
@@ -12,35 +11,10 @@ import ./rules/strikes { first_strike }
 
 with test_tabs
 
-fn open_on(scene: Scene) -> BrowserTab {
-  tab = open_tab("/")
-  tab.store(:local, "drill", "\{\"scene\":{json.encode(scene)},\"throws\":[]\}")
-  tab.reload()
-  tab
-}
-
 // The class that the arc's lane should have where the truck is parked.
 fn lane_class(parked: Scene, branch: Branch) -> Text {
   arc = solve(parked, branch).arc() else return "track"
   if first_strike(parked, arc.tilt) is none { "clear" } else { "gusty" }
-}
-
-// The class of the topmost strip on each mark, or "" if there's none.
-fn painted(tab: BrowserTab, group: Str) -> List<Text> {
-  var classes = List<Text>.filled(121, "")
-  for n in 1..=tab.count(css("{group} > rect")) {
-    strip = "{group} > rect:nth-of-type({n})"
-    (some(x), some(width), some(class)) = (
-      number_in(tab, strip, "x"),
-      number_in(tab, strip, "width"),
-      tab.attribute(css(strip), "class"),
-    ) else panic("a strip has a place and a class")
-    for mark in 0..=120 {
-      if x <= F64(mark * 10) <= x + width { classes[mark] = class }
-    }
-  }
-
-  classes
 }
 
 // The marks that sentences such as "0.5–2.5, 7.5 m to its left." send the truck to.

@@ -1,5 +1,14 @@
 // Helpers for the page tests.
-import test_tabs { BrowserTab, css }
+import json
+import test_tabs { BrowserTab, css, open_tab }
+import ./rules/scene { Scene }
+
+pub fn open_on(scene: Scene) -> BrowserTab {
+  tab = open_tab("/")
+  tab.store(:local, "drill", "\{\"scene\":{json.encode(scene)},\"throws\":[]\}")
+  tab.reload()
+  tab
+}
 
 // A readout's figure, followed by its sentences.
 pub fn readout(tab: BrowserTab, id: Str) -> List<Text> { tab.texts(css("#{id} strong, #{id} p")) }
@@ -9,6 +18,24 @@ pub fn text_of(tab: BrowserTab, id: Str) -> Text { tab.texts(css("#{id}")).join(
 // A number from the one element that matches.
 pub fn number_in(tab: BrowserTab, selector: Str, name: Str) -> F64? {
   (try tab.attribute(css(selector), name)).to_float()
+}
+
+// The class of the topmost strip on each mark, or "" if there's none.
+pub fn painted(tab: BrowserTab, group: Str) -> List<Text> {
+  var classes = List<Text>.filled(121, "")
+  for n in 1..=tab.count(css("{group} > rect")) {
+    strip = "{group} > rect:nth-of-type({n})"
+    (some(x), some(width), some(class)) = (
+      number_in(tab, strip, "x"),
+      number_in(tab, strip, "width"),
+      tab.attribute(css(strip), "class"),
+    ) else panic("a strip has a place and a class")
+    for mark in 0..=120 {
+      if x <= F64(mark * 10) <= x + width { classes[mark] = class }
+    }
+  }
+
+  classes
 }
 
 // Points at a place on the training ground, given in meters.
