@@ -1,0 +1,59 @@
+// What the page says of water that goes on past a landing point above the ground.
+import test_tabs { BrowserTab }
+import ./reading { open_on, painted, readout }
+import ./rules/obstacles { Obstacle }
+import ./rules/samples { sample }
+import ./rules/scene { Aim }
+
+with test_tabs
+
+fn open_short_of_container() -> BrowserTab {
+  var scene = sample(39, wind: -35, gust: 9, obstacles: [Obstacle { kind: :container, at: 51 }])
+  (scene.layout.fire_at, scene.layout.aim) = (42, Aim { x: 42, y: 1 })
+  open_on(scene)
+}
+
+test "raising the landing point by a meter doesn't hide the container that gusts hit" {
+  tab = open_short_of_container()
+  expect readout(tab, "arc-high")[0] == "56.8°"
+  expect readout(tab, "arc-high")[3..] == ["A gust can put it on the container."]
+  tab.press_in("Landing point", "down")
+  expect readout(tab, "arc-high")[0] == "56.5°"
+  expect readout(tab, "arc-high")[2..]
+    == ["In gusts, 13.2 m short to 13.1 m long.", "A gust can put it on the container."]
+}
+
+test "a steady stream that goes on to hit a container is warned of, with or without gusts" {
+  var scene = sample(15, obstacles: [Obstacle { kind: :container, at: 68 }])
+  scene.layout.aim.y = 5
+  tab = open_on(scene)
+  expect readout(tab, "arc-low")[0] == "19.7°"
+  expect readout(tab, "arc-low")[2..] == ["It goes on to hit the container."]
+  expect readout(tab, "arc-high")[0] == "62.8°" and readout(tab, "arc-high").size == 2
+  expect painted(tab, ".lanes .branch-low")[15] == "gusty"
+  expect painted(tab, ".lanes .branch-high")[15] == "clear"
+  expect tab.is_visible("Reaches, but can hit an obstacle")
+
+  tab.type("Gusts", "15")
+  expect readout(tab, "arc-low")[3..] == ["It goes on to hit the container."]
+}
+
+test "water on the container that it's aimed at is no strike" {
+  var scene = sample(45, wind: -14, gust: 13, obstacles: [Obstacle { kind: :container, at: 70 }])
+  (scene.layout.fire_at, scene.layout.aim) = (90, Aim { x: 71.5, y: 2.8 })
+  tab = open_on(scene)
+  expect readout(tab, "arc-low")[0] == "7.0°" and readout(tab, "arc-low").size == 3
+  expect readout(tab, "arc-high")[0] == "62.9°" and readout(tab, "arc-high").size == 3
+}
+
+test "the fuselage that's being cooled is no strike, but a second one is" {
+  fuselage = Obstacle { kind: :fuselage, at: 66 }
+  var scene = sample(14, wind: 6, gust: 6, obstacles: [fuselage, Obstacle { kind: :tower, at: 36 }])
+  (scene.layout.fire_at, scene.layout.aim) = (72, Aim { x: 64.1, y: 7.6 })
+  alone = readout(open_on(scene), "arc-high")
+  expect alone[0] == "63.9°" and alone.size == 3
+
+  scene.layout.obstacles.push(Obstacle { ..fuselage, at: 75 })
+  paired = readout(open_on(scene), "arc-high")
+  expect paired[0] == "63.9°" and paired[3..] == ["A gust can put it on the fuselage."]
+}
