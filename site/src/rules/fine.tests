@@ -84,6 +84,28 @@ pub fn depth_in(obstacle: Obstacle, place: Place) -> F64 {
   }
 }
 
+// Whether a raised landing point is within half a meter of the obstacle, in a straight line.
+pub fn is_aimed_at(obstacle: Obstacle, scene: Scene) -> Bool {
+  (off, y) = ((aim_of(scene).x - F64(obstacle.at)).abs(), aim_of(scene).y)
+  gap = match obstacle.kind {
+    :fuselage => min(off.hypot(y - 5.0) - 3.0, gap_to_box(off - 1.5, y - 5.0))
+    :small_fuselage => min(off.hypot(y - 3.3) - 1.9, gap_to_box(off - 0.95, y - 3.3))
+    :container => gap_to_box(off - 3.0, y - 2.6)
+    :fence => gap_to_box(off - 0.3, y - 6.0)
+    :tower => gap_to_box(off - 2.5, y - 14.0)
+  }
+
+  y > 0.0 and gap <= 0.500001
+}
+
+fn gap_to_box(beside: F64, above: F64) -> F64 { max(beside, 0.0).hypot(max(above, 0.0)) }
+
+// The trace as far as where it's first that deep in one of the obstacles.
+pub fn cut_inside(trace: [Place], obstacles: [Obstacle], depth: F64) -> List<Place> {
+  last = trace.find_where(place => obstacles.any(it => depth_in(it, place) >= depth))
+  trace[..=last else trace.size - 1]
+}
+
 // A path's steps take 50 ms. Its points are rounded to centimeters, and between them it cuts the
 // corners of the curve by a little more.
 pub fn expect_to_follow(path: [Point], trace: [Place]) {

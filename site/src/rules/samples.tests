@@ -1,7 +1,9 @@
 import random
 import ./aiming { Branch, solve }
 import ./flight { Model }
+import ./geometry { Point }
 import ./obstacles { Kind, Mark, Obstacle }
+import ./placing { put, snapped }
 import ./scene { Aim, Gust, Layout, Scene, Truck, Weather, Wind }
 import ./units { Degrees, Meters }
 
@@ -62,6 +64,26 @@ pub fn crowded_shot(seed: u32, branch: Branch) -> (Scene, Degrees) {
       at,
     })
 
+    if solve(scene, branch).arc() is some(arc) { return (scene, arc.tilt) }
+  }
+
+  panic("a thousand busy scenes should offer the arc")
+}
+
+// The same for a landing point that's been dragged onto an obstacle's skin, with two more nearby.
+pub fn skin_shot(seed: u32, branch: Branch) -> (Scene, Degrees) {
+  var rng = random.new(Int(seed))
+  for attempt in 0..1000 {
+    var scene = busy_scene(Int(seed) * 1000 + attempt)
+    scene.layout.obstacles = [0, rng.between(-8, 8), rng.between(-20, 20)].map(off => Obstacle {
+      kind: Kind.all[rng.below(Kind.all.size)],
+      at: (scene.layout.fire_at + off).clamp(0, 120),
+    })
+
+    first = scene.layout.obstacles[0]
+    x = rng.between(first.left(), first.right())
+    place = snapped(scene.layout, Point { x, y: rng.between(100, first.kind.height) })
+    put(edit scene.layout, :aim, place)
     if solve(scene, branch).arc() is some(arc) { return (scene, arc.tilt) }
   }
 

@@ -1,8 +1,8 @@
 import random
 import ./aiming { Branch, solve }
-import ./fine { Place, aim_of, cut_near, depth_in, launch, place_of }
+import ./fine { Place, aim_of, cut_inside, depth_in, is_aimed_at, launch }
 import ./obstacles { Obstacle }
-import ./samples { crowded_shot, sample }
+import ./samples { crowded_shot, sample, skin_shot }
 import ./scene { Aim }
 import ./units { Meters }
 
@@ -13,24 +13,19 @@ fn deepest(obstacles: [Obstacle], places: [Place]) -> F64 {
 // The claims cover whole knots, and this covers the gusts in between. It leaves out a graze, since
 // the two simulations only agree to within 5 cm.
 fn expect_true_warning(scene: Scene, tilt: Degrees) {
+  targets = scene.layout.obstacles.filter(it => is_aimed_at(it, scene))
+  others = scene.layout.obstacles.filter(it => not is_aimed_at(it, scene))
   if first_strike(scene, tilt) is some(strike) {
-    named = scene.layout.obstacles.filter(it => it.kind == strike.kind)
-    expect deepest(named, launch(scene, F64(tilt), F64(strike.puff) / 64.0).trace()) >= -0.05
+    trace = launch(scene, F64(tilt), F64(strike.puff) / 64.0).trace()
+    named = others.filter(it => it.kind == strike.kind)
+    expect deepest(named, cut_inside(trace, scene.layout.obstacles, 0.05)) >= -0.05
     return
   }
 
   for fifths in -5 * scene.weather.gust..=5 * scene.weather.gust {
-    expect deepest(scene.layout.obstacles, flown(scene, tilt, F64(fifths) / 5.0)) <= 0.05
+    trace = launch(scene, F64(tilt), F64(fifths) / 5.0).trace()
+    expect deepest(others, cut_inside(trace, targets, -0.05)) <= 0.05
   }
-}
-
-// If a stream passes meters from a raised target, the simulations can differ by more than 5 cm on
-// where it's nearest. So this follows it as far as both do.
-fn flown(scene: Scene, tilt: Degrees, gust: F64) -> List<Place> {
-  trace = launch(scene, F64(tilt), gust).trace()
-  if scene.layout.aim.y == 0 { return trace }
-  end = end_of(up_to(scene.stream(tilt, gust), scene.layout.aim.point()))
-  cut_near(cut_near(trace, aim_of(scene)), place_of(end))
 }
 
 test "there's a warning exactly if a gust strikes in the fine simulation" (
@@ -38,6 +33,14 @@ test "there's a warning exactly if a gust strikes in the fine simulation" (
   branch: Branch,
 ) {
   (scene, tilt) = crowded_shot(seed, branch)
+  expect_true_warning(scene, tilt)
+}
+
+test "with the landing point on a skin, there's a warning exactly if water stops on another obstacle" (
+  seed: u32,
+  branch: Branch,
+) {
+  (scene, tilt) = skin_shot(seed, branch)
   expect_true_warning(scene, tilt)
 }
 
@@ -118,7 +121,6 @@ test "a gust that blows the stream back onto a fence, short of a raised target, 
   expect first_strike(scene, 55.5)?.kind == Kind.fence
 }
 
-// This doesn't cut a stream where it's nearest to the target, as the rules and `flown` do.
 test "water that falls short of a raised target can't strike above it without a warning" (
   seed: u32,
 ) {
