@@ -17,6 +17,13 @@ fn lane_class(parked: Scene, branch: Branch) -> Text {
   if first_strike(parked, arc.tilt) is none { "clear" } else { "gusty" }
 }
 
+fn warnings(scene: Scene, branch: Branch) -> List<Text> {
+  arc = solve(scene, branch).arc() else return []
+  strike = first_strike(scene, arc.tilt) else return []
+  opening = if strike.puff == 0 { "It goes on to hit" } else { "A gust can put it on" }
+  ["{opening} the {strike.kind.label}."]
+}
+
 // The marks that sentences such as "0.5–2.5, 7.5 m to its left." send the truck to.
 fn marks_in(sentences: [Text], aim: Aim) -> List<Int> {
   var marks = List<Int>()
@@ -43,8 +50,8 @@ fn expect_true_arcs(tab: BrowserTab, scene: Scene) {
     expect lines[0].strip_suffix("°") == arc.map(it => "{it.tilt}")
     expect tab.count(css(".branch-{branch.name} .arc")) == Int(arc is not none)
     expect tab.is_visible("Spray the {branch.name} arc") == (arc is not none)
-    expect lines.any(line => line.starts_with("A gust can"))
-      == (lane_class(scene, branch) == "gusty")
+    expect lines.filter(line => line.starts_with("A gust can") or line.starts_with("It goes on"))
+      == warnings(scene, branch)
   }
 
   is_unreachable = Branch.all.all(branch => solve(scene, branch).arc() is none)

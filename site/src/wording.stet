@@ -4,6 +4,7 @@ import ./rules/attack { Attack }
 import ./rules/gusts { Band }
 import ./rules/parking { Rating, Span, distances }
 import ./rules/scene { Aim, Layout, Truck }
+import ./rules/strikes { Strike }
 import ./rules/units { Meters, meters_per_second_in_a_knot }
 
 pub fn wind(tailwind: Int) -> Text {
@@ -59,6 +60,11 @@ pub fn gust_spread(band: Band) -> Text {
 
 fn overshoot(meters: F64) -> Text {
   "{meters.abs().to_fixed(1)} m {if meters < 0.0 { "short" } else { "long" }}"
+}
+
+pub fn warning(strike: Strike) -> Text {
+  if strike.puff == 0 { return "It goes on to hit the {strike.kind.label}." }
+  "A gust can put it on the {strike.kind.label}."
 }
 
 pub fn against_still_air(gain: Meters) -> Text {

@@ -59,10 +59,8 @@ view ArcReadout(answer: Answer) {
     <p>{wording.explanation(answer.outcome, drill.current.truck)}</p>
     if answer.band is some(band) and drill.current.weather.gust > 0 {
       <p>{wording.gust_spread(band)}</p>
-      if band.strikes is some(kind) {
-        <p class="warning">"A gust can put it on the {kind.label}."</p>
-      }
     }
+    if answer.band?.strike is some(strike) { <p class="warning">{wording.warning(strike)}</p> }
   </section>
 }
 

@@ -54,7 +54,7 @@ pub view ReachTape() {
 pub view Legend() {
   <ul class="legend">
     <li><i class="key-workable"></i>"Park the nozzle here"</li>
-    <li><i class="key-gusty"></i>"Reaches, but gusts hit an obstacle"</li>
+    <li><i class="key-gusty"></i>"Reaches, but can hit an obstacle"</li>
     <li><i class="key-tape"></i>"Longest throw"</li>
     <li><i class="key-still"></i>"In still air"</li>
   </ul>

@@ -9,7 +9,7 @@ import ./touching { a_missed_obstacle_is_untouched, holds }
 import ./units { Degrees }
 
 // Tilts go in tenths of a degree, so an arc counts as a hit within this many centimeters.
-pub const hit_radius = 50
+const hit_radius = 50
 
 // A stream that never sweeps over the target has to come this near, which is half of the step by
 // which a landing point moves.
@@ -145,8 +145,8 @@ fn judge(scene: Scene, tilt: Degrees) -> Outcome {
   goes_on = target.y == 0 and first_hit(path, scene.layout.obstacles) is none
   flown = if goes_on { stream } else { path }
   if first_hit(flown, scene.layout.obstacles) is some(hit) {
-    prove is_blocked_by(hit.kind, tilt, scene)
-    return :blocked(hit.kind, until_stopped(flown, scene.layout.obstacles))
+    prove is_blocked_by(hit.obstacle.kind, tilt, scene)
+    return :blocked(hit.obstacle.kind, until_stopped(flown, scene.layout.obstacles))
   }
 
   :offered(Arc { tilt, path })

@@ -20,6 +20,16 @@ pub fn Shape.grown(self, margin: Centimeters) -> Shape {
   }
 }
 
+// Whether the point is in the shape, or at most that far from it in a straight line.
+pub fn Shape.is_within(self, distance: Centimeters, point: Point) -> Bool {
+  (nearest, reach) = match self {
+    :block(it) => (Point { x: point.x.clamp(it.left, it.right), y: min(point.y, it.top) }, distance)
+    :disc(it) => (it.center, it.radius + distance)
+  }
+
+  squared_distance(nearest, point) <= reach * reach
+}
+
 // Whether the straight line from a to b stays off the shape.
 pub fn Shape.is_missed_by(self, a: Point, b: Point) -> Bool {
   match self {

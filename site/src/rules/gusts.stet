@@ -1,9 +1,8 @@
 // How far gusts move a stream while the nozzle is held still.
 import ./geometry { Point, squared_distance }
-import ./obstacles { Kind }
-import ./paths { covers, end_of }
+import ./paths { covers, end_of, up_to }
 import ./scene { Scene }
-import ./strikes { as_far_as, first_strike }
+import ./strikes { Strike, first_strike }
 import ./units { Degrees }
 
 // A knot changes a path's length by a step or two, so more than this is a jump to another leg.
@@ -13,11 +12,11 @@ const most_steps_apart = 5
 data Edge { path: List<Point>, overshoot: F64 }
 
 // `shortest` and `longest` are the least and the greatest overshoot.
-pub data Band { outlines: List<List<Point>>, shortest: F64, longest: F64, strikes: Kind? }
+pub data Band { outlines: List<List<Point>>, shortest: F64, longest: F64, strike: Strike? }
 
 // The strongest gusts aren't always the ones that miss by most, so this takes in every whole knot.
 pub fn band(scene: Scene, tilt: Degrees) -> Band {
-  claim result.strikes == first_strike(scene, tilt)?.kind
+  claim result.strike == first_strike(scene, tilt)
 
   strongest = scene.weather.gust
   edges = List.filled_by(2 * strongest + 1, i => edge(scene, tilt, F64(i - strongest)))
@@ -26,12 +25,12 @@ pub fn band(scene: Scene, tilt: Degrees) -> Band {
     (shortest, longest) = (min(shortest, it.overshoot), max(longest, it.overshoot))
   }
 
-  Band { outlines: outlines(edges), shortest, longest, strikes: first_strike(scene, tilt)?.kind }
+  Band { outlines: outlines(edges), shortest, longest, strike: first_strike(scene, tilt) }
 }
 
 fn edge(scene: Scene, tilt: Degrees, gust: F64) -> Edge {
   (target, stream) = (scene.layout.aim.point(), scene.stream(tilt, gust))
-  path = as_far_as(stream, target)
+  path = if target.y == 0 { copy stream } else { up_to(stream, target) }
   miss = F64(squared_distance(end_of(path), target)).sqrt() / 100.0
   Edge { path, overshoot: if covers(stream, target) { miss } else { -miss } }
 }

@@ -1,5 +1,5 @@
 import ./aiming { Branch, solve }
-import ./fine { aim_of, cut_near, launch }
+import ./fine { aim_of, cut_near, is_aimed_at, launch }
 import ./lessons { Lesson }
 import ./obstacles { Kind, Obstacle, first_hit }
 import ./samples { crowded_shot, sample }
@@ -34,8 +34,8 @@ test "a stream that's still rising is long if it passes above the target" {
 
 test "a fence that both edges miss is struck if it stands between them" {
   scene = sample(10, gust: 5, obstacles: [Obstacle { kind: :fence, at: 62 }])
-  expect band(scene, 59.6).strikes == Kind.fence
-  expect band(sample(10, gust: 1, obstacles: scene.layout.obstacles), 59.6).strikes is none
+  expect band(scene, 59.6).strike?.kind == Kind.fence
+  expect band(sample(10, gust: 1, obstacles: scene.layout.obstacles), 59.6).strike is none
 }
 
 test "a band strikes something exactly if one of the gusts within it does" {
@@ -45,10 +45,10 @@ test "a band strikes something exactly if one of the gusts within it does" {
   arc = solve(scene, each(Branch.low, Branch.high)).arc() else return
 
   knots = List.filled_by(201, i => F64(scene.weather.gust * (i - 100)) / 100.0)
-  is_struck = knots.any(
-    gust => first_hit(edge(scene, arc.tilt, gust).path, scene.layout.obstacles) is not none
-  )
-  expect (band(scene, arc.tilt).strikes is not none) == is_struck
+  is_struck = knots
+    .filter_map(gust => first_hit(scene.stream(arc.tilt, gust), scene.layout.obstacles))
+    .any(hit => not is_aimed_at(hit.obstacle, scene))
+  expect (band(scene, arc.tilt).strike is not none) == is_struck
 }
 
 // In this headwind the high arc is blown back onto the landing point. Gusts of 2 to 5 knots from
@@ -62,7 +62,8 @@ fn beside_tower(gust: Gust) -> Scene {
 test "a warning stays when the strongest gusts would carry the stream over the tower" {
   gust = each(0..=15)
   expect solve(beside_tower(gust), :high).arc()?.tilt == 62.9
-  expect band(beside_tower(gust), 62.9).strikes == if gust >= 2 { some(Kind.tower) } else { none }
+  expect band(beside_tower(gust), 62.9).strike?.kind
+    == if gust >= 2 { some(Kind.tower) } else { none }
 }
 
 test "the band still takes in the streams that fall on the tower" {

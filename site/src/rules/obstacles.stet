@@ -48,6 +48,15 @@ pub fn Obstacle.is_missed_widely_by(self, a: Point, b: Point, margin: Centimeter
   @shapes().all(shape => shape.grown(margin).is_missed_by(a, b))
 }
 
+// Whether the path goes no more than 2 cm deep, which rounding alone could account for.
+pub fn Obstacle.is_barely_entered_by(self, path: [Point]) -> Bool {
+  for i in 1..path.size {
+    if not @is_missed_widely_by(path[i - 1], path[i], -2) { return false }
+  }
+
+  true
+}
+
 // Most steps of a stream are wholly above an obstacle or to one side, which is quick to see.
 pub fn Obstacle.is_far_from(self, a: Point, b: Point) -> Bool {
   min(a.y, b.y) > @kind.height or max(a.x, b.x) < @left() or min(a.x, b.x) > @right()
@@ -67,13 +76,25 @@ pub spec fn runs_into(path: [Point], obstacles: [Obstacle], kind: Kind) -> Bool 
   }
 }
 
-// On its way to the point at `step`, the path runs into the obstacle at `place`.
-pub data Hit { kind: Kind, step: Size, place: Point }
+// Whether the path clears everything until that step, which takes it into the obstacle.
+pub spec fn stops_on(obstacle: Obstacle, step: Int, path: [Point], obstacles: [Obstacle]) -> Bool {
+  obstacles.has(obstacle)
+    and 1 <= step < path.size
+    and not obstacle.is_missed_by(path[step - 1], path[step])
+    and every i in 1..step {
+      every it in obstacles { it.is_missed_by(path[i - 1], path[i]) }
+    }
+}
 
+// On its way to the point at `step`, the path runs into the obstacle at `place`.
+pub data Hit { obstacle: Obstacle, step: Size, place: Point }
+
+// Of two obstacles that share the surface that's hit, this gives the one that's listed first.
 pub fn first_hit(path: [Point], obstacles: [Obstacle]) -> Hit? {
   claim (result is none) == clears(path, obstacles)
   claim if result is some(hit) {
-    1 <= hit.step < path.size and runs_into(path, obstacles, hit.kind)
+    stops_on(hit.obstacle, hit.step, path, obstacles)
+      and runs_into(path, obstacles, hit.obstacle.kind)
   }
 
   for step in 1..path.size {
@@ -83,7 +104,7 @@ pub fn first_hit(path: [Point], obstacles: [Obstacle]) -> Hit? {
     // A step is long enough to go through a fence and into what stands behind it.
     struck = obstacles.filter(it => not it.is_missed_by(a, b))
     first = struck.min_by(it => squared_distance(a, it.contact(a, b))) else panic("one is struck")
-    return Hit { kind: first.kind, step, place: first.contact(a, b) }
+    return Hit { obstacle: first, step, place: first.contact(a, b) }
   }
 
   none

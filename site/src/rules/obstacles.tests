@@ -10,14 +10,16 @@ const yard = [Obstacle { kind: :fuselage, at: 30 }, Obstacle { kind: :fence, at:
 fn level_path(y: Int) -> List<Point> { List.filled_by(5, i => Point { x: i * 1000, y }) }
 
 test "the first obstacle along the path is the one that's hit, whatever their order" {
-  expect first_hit(level_path(500), yard) is some(Hit { kind: :fence, step: 2, .. })
-  expect first_hit(level_path(800), yard) is some(Hit { kind: :fuselage, step: 3, .. })
+  expect first_hit(level_path(500), yard)
+    is some(Hit { obstacle: Obstacle { kind: :fence, .. }, step: 2, .. })
+  expect first_hit(level_path(800), yard)
+    is some(Hit { obstacle: Obstacle { kind: :fuselage, .. }, step: 3, .. })
   expect first_hit(level_path(801), yard) is none
   expect first_hit(level_path(0), []) is none
 }
 
 test "water can't pass through a fuselage's stand" {
-  expect first_hit(level_path(100), yard[..1])?.kind == Kind.fuselage
+  expect first_hit(level_path(100), yard[..1])?.obstacle.kind == Kind.fuselage
 }
 
 test "a stream stops at the face of a fence" {
@@ -28,7 +30,7 @@ test "a stream stops at the face of a fence" {
 test "of two obstacles within one step, the nearer is the one that's hit" {
   (tower, fence) = (Obstacle { kind: :tower, at: 58 }, Obstacle { kind: :fence, at: 55 })
   step = [Point { x: 5450, y: 220 }, Point { x: 5560, y: 180 }]
-  expect first_hit(step, each([tower, fence], [fence, tower]))?.kind == Kind.fence
+  expect first_hit(step, each([tower, fence], [fence, tower]))?.obstacle.kind == Kind.fence
 }
 
 test "a stream stops on the obstacle that's named, however closely they stand" (seed: u32) {
@@ -44,7 +46,7 @@ test "a stream stops on the obstacle that's named, however closely they stand" (
     if crowd.any(it => depth_in(it, place_of(stream[0])) >= 0.0) { continue }
 
     end = place_of(end_of(until_stopped(stream, crowd)))
-    expect crowd.any(it => it.kind == hit.kind and depth_in(it, end).abs() <= 0.05)
+    expect crowd.has(hit.obstacle) and depth_in(hit.obstacle, end).abs() <= 0.05
     expect crowd.all(it => depth_in(it, end) <= 0.05)
   }
 }

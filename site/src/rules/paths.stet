@@ -43,14 +43,6 @@ spec fn is_on_line(point: Point, a: Point, b: Point) -> Bool {
     and cross(a, b, point).abs() <= (b.x - a.x).abs() + (b.y - a.y).abs()
 }
 
-// The path as far as where it comes down to that height, if it's ever higher. It has to end on the
-// ground.
-pub fn down_to(path: [Point], height: Centimeters) -> List<Point>? {
-  last = try path.find_last_where(point => point.y > height)
-  (a, b) = (path[last], path[last + 1])
-  path[..=last] + [Point { x: a.x + (b.x - a.x) * (a.y - height) / (a.y - b.y), y: height }]
-}
-
 pub fn end_of(path: [Point]) -> Point { path[path.size - 1] }
 
 fn nearest_between(a: Point, b: Point, point: Point) -> Point {

@@ -15,13 +15,6 @@ test "a path is cut between its points" {
   expect up_to(path, at(140, 90)) == [at(0, 100), at(100, 100), at(140, 100)]
 }
 
-test "a path is cut where it comes down to a height, and not where it goes up through it" {
-  path = [at(0, 100), at(100, 300), at(200, 300), at(100, 0)]
-  expect down_to(path, 150) == [at(0, 100), at(100, 300), at(200, 300), at(150, 150)]
-  expect down_to(path, 0) == path
-  expect down_to(path, 300) is none
-}
-
 // With so few places, points often fall on a path's corners and on the edges of its bounds.
 type Small = Int where -4 <= it <= 4
 

@@ -9,6 +9,7 @@ import ./water { Liters, LitersPerMinute }
 // These are in centimeters. The nozzle is over the truck's front bumper.
 pub const truck_length = 1000
 pub const pan_radius = 200
+const target_gap = 50
 
 pub type NozzleHeight = Meters where 3 <= it <= 15, "Enter from 3 to 15 meters."
 pub type LowestTilt = Degrees where -45 <= it <= 0, "Enter from -45 to 0 degrees."
@@ -52,6 +53,11 @@ pub fn Layout.aim_ahead(self) -> Point {
 
 pub fn Layout.is_in_pan(self, point: Point) -> Bool {
   point.y == 0 and (point.x - @fire_at * 100).abs() <= pan_radius
+}
+
+// Whether the water is meant for this obstacle, which it is if a raised landing point is that near.
+pub fn Layout.is_target(self, obstacle: Obstacle) -> Bool {
+  @aim.y > 0 and obstacle.shapes().any(shape => shape.is_within(target_gap, @aim.point()))
 }
 
 // Whether the truck stands clear of the fire and of every obstacle.

@@ -1,6 +1,6 @@
-import ./fine { expect_to_follow, launch }
+import ./fine { expect_to_follow, is_aimed_at, launch }
 import ./geometry { Point }
-import ./obstacles { Obstacle }
+import ./obstacles { Kind, Obstacle }
 import ./samples { busy_scene, sample }
 
 test "a truck beyond the landing point turns round, and the same wind is then against it" {
@@ -26,4 +26,15 @@ test "the whole length of the truck needs room" {
     Obstacle { kind: :container, at: 100 },
   ])
   expect scene.layout.has_room_for_truck() == (at is not (18..=32 | 59..=61 | 88..=102))
+}
+
+test "an obstacle is the target of just the raised landing points within half a meter of it" {
+  obstacle = Obstacle { kind: each(Kind.all), at: 30 }
+  var scene = sample(0)
+  for x in 260..=340 {
+    for y in 0..=150 {
+      scene.layout.aim = Aim { x: Meters.units(x), y: Meters.units(y) }
+      expect scene.layout.is_target(obstacle) == is_aimed_at(obstacle, scene)
+    }
+  }
 }

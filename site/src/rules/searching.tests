@@ -43,7 +43,7 @@ fn outcome_at(scene: Scene, tilt: Degrees) -> Outcome {
   path = up_to(scene.stream(tilt), scene.layout.aim.point())
   for flown in [path, if scene.layout.aim.y == 0 { scene.stream(tilt) } else { path }] {
     hit = first_hit(flown, scene.layout.obstacles) else continue
-    return :blocked(hit.kind, until_stopped(flown, scene.layout.obstacles))
+    return :blocked(hit.obstacle.kind, until_stopped(flown, scene.layout.obstacles))
   }
 
   :offered(Arc { tilt, path })

@@ -1,8 +1,7 @@
-// Whether a gust can put the stream on an obstacle while the nozzle is held still.
-import ./aiming { hit_radius }
+// Whether the stream can stop on an obstacle that isn't its target, while the nozzle is held still.
 import ./geometry { Point, squared_distance }
-import ./obstacles { Kind, clears, first_hit, runs_into }
-import ./paths { down_to, end_of, up_to }
+import ./obstacles { Kind, Obstacle, clears, first_hit, stops_on }
+import ./paths { end_of }
 import ./scene { Gust, Scene, Weather }
 import ./units { Degrees }
 
@@ -11,31 +10,29 @@ const puffs_in_a_knot = 64
 // A gust from behind the truck, in sixty-fourths of a knot. One from ahead is negative.
 pub type Puff = Int where -15 * puffs_in_a_knot <= it <= 15 * puffs_in_a_knot
 
+// The puff is 0 if it's the steady stream that strikes.
 pub data Strike { puff: Puff, kind: Kind }
 
-// For a landing point on the ground, what counts is where the water comes down. For one above it,
-// it's how near the water passes.
-pub fn as_far_as(take stream: List<Point>, target: Point) -> List<Point> {
-  if target.y == 0 { stream } else { up_to(stream, target) }
-}
-
-// The part of a gust's stream that has to clear the obstacles.
-fn path_in(scene: Scene, tilt: Degrees, puff: Puff) -> List<Point> {
-  target = scene.layout.aim.point()
-  stream = scene.stream(tilt, F64(puff) / F64(puffs_in_a_knot))
-  near = as_far_as(stream, target)
-  if squared_distance(end_of(near), target) <= hit_radius * hit_radius { return near }
-
-  // A stream that's being blown back is nearest while it's still high up, and can then come down on
-  // something in front of the target.
-  down = down_to(stream, target.y) else return near
-  falls_short = (target.x - end_of(down).x) * scene.layout.facing() > 0
-  goes_farther = end_of(near).y > target.y or down.size > near.size
-  if falls_short and goes_farther { down } else { near }
+fn stream_in(scene: Scene, tilt: Degrees, puff: Puff) -> List<Point> {
+  scene.stream(tilt, F64(puff) / F64(puffs_in_a_knot))
 }
 
 spec fn is_real(strike: Strike, scene: Scene, tilt: Degrees) -> Bool {
-  runs_into(path_in(scene, tilt, strike.puff), scene.layout.obstacles, strike.kind)
+  (stream, obstacles) = (stream_in(scene, tilt, strike.puff), scene.layout.obstacles)
+  any it in obstacles {
+    it.kind == strike.kind
+      and not scene.layout.is_target(it)
+      and any step in 1..stream.size { stops_on(it, step, stream, obstacles) }
+  }
+}
+
+// Whether the water gets all the way to the ground, or else stops on the target.
+spec fn is_harmless(puff: Puff, scene: Scene, tilt: Degrees) -> Bool {
+  (stream, obstacles) = (stream_in(scene, tilt, puff), scene.layout.obstacles)
+  clears(stream, obstacles) or any it in obstacles {
+    scene.layout.is_target(it)
+      and any step in 1..stream.size { stops_on(it, step, stream, obstacles) }
+  }
 }
 
 fn with_gust(scene: Scene, gust: Gust) -> Scene {
@@ -51,10 +48,11 @@ pub fn first_strike(scene: Scene, tilt: Degrees) -> Strike? {
   }
 
   claim if result is none {
-    every knots in -strongest..=strongest {
-      clears(path_in(scene, tilt, knots * 64), scene.layout.obstacles)
-    }
+    every knots in -strongest..=strongest { is_harmless(knots * 64, scene, tilt) }
   }
+
+  // A gust is only blamed if the steady stream does no harm.
+  claim result?.puff == 0 or is_harmless(0, scene, tilt)
 
   // The search is told the gusts' strength only as the place to stop.
   strike_up_to(with_gust(scene, 0), tilt, scene.weather.gust)
@@ -69,17 +67,31 @@ pub proof fn stronger_gusts_keep_a_warning(scene: Scene, tilt: Degrees, stronger
   }
 }
 
-// What became of the stream in one gust.
-data Trial { puff: Puff, end: Point, strike: Strike? }
+// What became of the stream in one gust. `target` is the one that it stopped on, if any.
+data Trial {
+  puff: Puff,
+  end: Point,
+  strike: Strike? = none,
+  target: Obstacle? = none,
+  is_graze: Bool = false,
+}
 
 fn trial(scene: Scene, tilt: Degrees, puff: Puff) -> Trial {
   claim result.puff == puff
-  claim if result.strike is none { clears(path_in(scene, tilt, puff), scene.layout.obstacles) }
+  claim if result.strike is none { is_harmless(puff, scene, tilt) }
   claim if result.strike is some(strike) { strike.puff == puff and is_real(strike, scene, tilt) }
 
-  path = path_in(scene, tilt, puff)
-  strike = first_hit(path, scene.layout.obstacles).map(hit => Strike { puff, kind: hit.kind })
-  Trial { puff, end: end_of(path), strike }
+  // Targets go last, so that water on a roof that another obstacle shares is a strike.
+  obstacles = scene.layout.obstacles.sorted_by(it => scene.layout.is_target(it))
+  stream = stream_in(scene, tilt, puff)
+  hit = first_hit(stream, obstacles) else return Trial { puff, end: end_of(stream) }
+  prove stops_on(hit.obstacle, hit.step, stream, scene.layout.obstacles)
+  if scene.layout.is_target(hit.obstacle) {
+    is_graze = hit.obstacle.is_barely_entered_by(stream[hit.step - 1..])
+    return Trial { puff, end: hit.place, target: hit.obstacle, is_graze }
+  }
+
+  Trial { puff, end: hit.place, strike: Strike { puff, kind: hit.obstacle.kind } }
 }
 
 // Whether no strike is found on the way to a gust of so many knots, from a knot weaker.
@@ -96,6 +108,8 @@ fn strike_up_to(scene: Scene, tilt: Degrees, strongest: Gust) -> Strike? {
   claim if result is some(strike) {
     strike.puff.abs() <= strongest * 64 and is_real(strike, scene, tilt)
   }
+
+  claim result?.puff == 0 or is_harmless(0, scene, tilt)
 
   var against = trial(scene, tilt, 0)
   if against.strike is some(strike) { return strike }
@@ -116,7 +130,7 @@ fn strike_up_to(scene: Scene, tilt: Degrees, strongest: Gust) -> Strike? {
 }
 
 // A fence can stand between the streams of two whole knots. So where an obstacle is near the ends
-// of two streams, this goes on to try the gust that's halfway between them.
+// of two streams, or water may slip past the target, this tries the gust that's halfway between.
 fn strike_between(scene: Scene, tilt: Degrees, weaker: Trial, stronger: Trial) -> Strike? {
   claim if stronger.strike is not none { result == stronger.strike }
   claim if stronger.strike is none and result is some(strike) {
@@ -130,8 +144,18 @@ fn strike_between(scene: Scene, tilt: Degrees, weaker: Trial, stronger: Trial) -
 
   (a, b) = (weaker.end, stronger.end)
   margin = ((b.x - a.x).abs() + (b.y - a.y).abs()) / 2
-  if scene.layout.obstacles.all(it => it.is_missed_widely_by(a, b, margin)) { return none }
+  near = scene.layout.obstacles.filter(it => not it.is_missed_widely_by(a, b, margin))
+  if near.all(it => scene.layout.is_target(it)) and not may_slip(weaker, stronger) { return none }
 
   middle = trial(scene, tilt, (weaker.puff + stronger.puff) / 2)
   strike_between(scene, tilt, weaker, middle) else strike_between(scene, tilt, middle, stronger)
+}
+
+// Whether water could get past a target between two streams, though one or both stop on it. It can
+// go between two targets, skim a roof whose two ends they hit, or clear an edge that they graze.
+fn may_slip(one: Trial, other: Trial) -> Bool {
+  one.target != other.target
+    or (one.target is not none and squared_distance(one.end, other.end) > 100 * 100)
+    or one.is_graze
+    or other.is_graze
 }

@@ -44,11 +44,11 @@ test "with the landing point on a skin, there's a warning exactly if water stops
   expect_true_warning(scene, tilt)
 }
 
-test "a stream that passes nearest to the target just above a hull brings no warning" {
+test "a stream that passes nearest to the target just above a hull is followed onto it" {
   var scene =
     sample(54, wind: -11, gust: 4, obstacles: [Obstacle { kind: :small_fuselage, at: 82 }])
   (scene.layout.aim.x, scene.layout.aim.y) = (87.9, 5.2)
-  expect first_strike(scene, 59.7) is none
+  expect first_strike(scene, 59.7)?.kind == Kind.small_fuselage
   expect_true_warning(scene, 59.7)
 }
 
@@ -77,8 +77,8 @@ test "a fence that's anywhere within the band on the ground is found" {
   expect first_strike(scene, arc.tilt)?.kind == Kind.fence
 }
 
-// Each of these is struck only by a small part of the gusts between two whole knots.
-test "a strike is found where the streams' ends curve or jump" {
+// Each of these is clear of every whole knot's stream as far as where that passes nearest.
+test "a strike is found after the streams have passed a raised landing point" {
   (truck_at, wind, gust, aim, obstacle, tilt) = each(
     (97, 15, 7, Aim { x: 75.1, y: 4.5 }, Obstacle { kind: :fence, at: 74 }, Degrees(65.6)),
     (12, -37, 8, Aim { x: 14.3, y: 3.3 }, Obstacle { kind: :container, at: 19 }, Degrees(55.9)),
@@ -93,17 +93,65 @@ test "a strike is found where the streams' ends curve or jump" {
   )
   var scene = sample(truck_at, wind: wind, gust: gust, obstacles: [obstacle])
   scene.layout.aim = aim
-  for knots in -gust..=gust { expect trial(scene, tilt, knots * 64).strike is none }
   expect first_strike(scene, tilt)?.kind == obstacle.kind
   expect_true_warning(scene, tilt)
 }
 
-test "a gust that falls short of a target on a container's roof strikes the roof" {
-  var scene = sample(45, wind: -14, gust: 13, obstacles: [Obstacle { kind: :container, at: 70 }])
+fn expect_strike_between_knots(scene: Scene, tilt: Degrees, kind: Kind) {
+  expect Branch.all.any(branch => solve(scene, branch).arc()?.tilt == tilt)
+  for knots in -scene.weather.gust..=scene.weather.gust {
+    expect trial(scene, tilt, knots * 64).strike is none
+  }
+
+  expect first_strike(scene, tilt)?.kind == kind
+  expect_true_warning(scene, tilt)
+}
+
+test "a fence that no whole knot strikes is found below a raised landing point" {
+  var scene = sample(40, wind: -20, gust: 1, obstacles: [Obstacle { kind: :fence, at: 66 }])
+  scene.layout.aim = Aim { x: 65.4, y: 12.2 }
+  expect_strike_between_knots(scene, 56.3, :fence)
+}
+
+test "water that goes between two targets is found" {
+  var scene = sample(52, wind: -17, gust: 11, obstacles: [
+    Obstacle { kind: :small_fuselage, at: 90 },
+    Obstacle { kind: :container, at: 94 },
+    Obstacle { kind: :fuselage, at: 95 },
+  ])
+  scene.layout.aim = Aim { x: 91.6, y: 4.7 }
+  expect_strike_between_knots(scene, 41.0, :container)
+}
+
+// In the first, one knot hits each end of the roof. In the second, two knots graze the same edge.
+test "water that gets over a tower only between two whole knots is found" {
+  (truck_at, wind, gust, x, tower_at, container_at, tilt) = each(
+    (68, 33, 13, Meters(45.1), 46, 36, Degrees(32.1)),
+    (30, 28, 9, Meters(63.1), 64, 104, Degrees(28.1)),
+  )
+  var scene = sample(truck_at, wind: wind, gust: gust, obstacles: [
+    Obstacle { kind: :tower, at: tower_at },
+    Obstacle { kind: :container, at: container_at },
+  ])
+  scene.layout.aim = Aim { x, y: 14.2 }
+  expect_strike_between_knots(scene, tilt, :container)
+}
+
+test "a gust that falls short of a point on a container's roof wets the roof, and is no strike" {
+  container = Obstacle { kind: :container, at: 70 }
+  var scene = sample(45, wind: -14, gust: 13, obstacles: [container])
   scene.layout.aim = Aim { x: 71.5, y: 2.6 }
-  expect trial(scene, 62.9, -3 * 64).strike?.kind == Kind.container
-  expect first_strike(scene, 62.9)?.kind == Kind.container
+  expect trial(scene, 62.9, -3 * 64).target == container
+  expect first_strike(scene, 62.9) is none
   expect_true_warning(scene, 62.9)
+}
+
+test "water on a roof that the target shares with another container strikes, in either order" {
+  (target, other) = (Obstacle { kind: :container, at: 70 }, Obstacle { kind: :container, at: 71 })
+  var scene = sample(45, wind: -14, gust: 1, obstacles: each([target, other], [other, target]))
+  scene.layout.aim = Aim { x: 67.3, y: 2.8 }
+  arc = solve(scene, :high).arc() else panic("the high arc should reach")
+  expect first_strike(scene, arc.tilt) == Strike { puff: 64, kind: :container }
 }
 
 test "of two obstacles, the warning names the one that the weaker gust strikes" {
