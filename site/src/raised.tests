@@ -1,5 +1,5 @@
 // What the page says of water that goes on past a landing point above the ground.
-import test_tabs { BrowserTab }
+import test_tabs { BrowserTab, css, open_tab }
 import ./reading { open_on, painted, readout }
 import ./rules/obstacles { Obstacle }
 import ./rules/samples { sample }
@@ -56,4 +56,28 @@ test "the fuselage that's being cooled is no strike, but a second one is" {
   scene.layout.obstacles.push(Obstacle { ..fuselage, at: 75 })
   paired = readout(open_on(scene), "arc-high")
   expect paired[0] == "63.9°" and paired[3..] == ["A gust can put it on the fuselage."]
+}
+
+test "the spread says where the water lands, as well as how near it passes" {
+  expect readout(open_short_of_container(), "arc-high")[2]
+    == "In gusts, it passes within 4.2 m, and lands 13.5 m short to 12.7 m long."
+}
+
+test "in stronger gusts, the band on the skin reaches the ground on both sides of the fuselage" {
+  tab = open_tab("/")
+  tab.click("Cool the skin")
+  tab.type("Gusts", "6")
+  expect readout(tab, "arc-high") == [
+    "63.9°",
+    "Peaks at 34 m.",
+    "In gusts, it passes within 6.8 m, and lands 5.0 m short to 10.3 m long.",
+  ]
+
+  grounded = List
+    .filled_by(tab.count(css(".branch-high .band")), i => ".branch-high .band:nth-of-type({i + 1})")
+    .filter_map(band => tab.attribute(css(band), "points"))
+    .flat_map(
+      corners => corners.split(' ').list().filter_map(it => it.strip_suffix(",0")?.to_float())
+    )
+  expect grounded.min()?.round() == 591.0 and grounded.max()?.round() == 744.0
 }
