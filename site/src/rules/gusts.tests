@@ -1,8 +1,8 @@
 import ./aiming { Branch, solve }
-import ./fine { aim_of, cut_near, is_aimed_at, launch }
+import ./fine { aim_of, cut_inside, cut_near, is_aimed_at, launch }
 import ./lessons { Lesson }
 import ./obstacles { Kind, Obstacle, first_hit }
-import ./samples { crowded_shot, sample }
+import ./samples { crowded_shot, sample, skin_shot }
 import ./scene { Aim, Gust }
 
 // The distances come from a separate, finer simulation.
@@ -101,4 +101,41 @@ test "the spread is as wide as in the fine simulation" (seed: u32, branch: Branc
 
   spread = band(scene, tilt)
   expect max(spread.shortest.abs(), spread.longest.abs()).is_near(misses.max() else 0.0, 0.05)
+}
+
+// The least and the greatest distance past the landing point at which the fine simulation's water
+// could stop. The two simulations only agree to within 5 cm on whether it touches something.
+fn stopping_range(scene: Scene, tilt: Degrees, knots: Int) -> (F64, F64) {
+  obstacles: List<Obstacle> = if scene.layout.aim.y == 0 { [] } else { scene.layout.obstacles }
+  trace = launch(scene, F64(tilt), F64(knots)).trace()
+  near = cut_inside(trace, obstacles, -0.05).size - 1
+  sign = if aim_of(scene).x < trace[0].x { -1.0 } else { 1.0 }
+  past = cut_inside(trace, obstacles, 0.05)[near..].map(place => (place.x - aim_of(scene).x) * sign)
+  ((past.min() else 0.0) - 0.05, (past.max() else 0.0) + 0.05)
+}
+
+test "the spread runs between the places where the fine simulation's water stops" (
+  seed: u32,
+  branch: Branch,
+) {
+  for (scene, tilt) in [crowded_shot(seed, branch), skin_shot(seed, branch)] {
+    (spread, gust) = (band(scene, tilt), scene.weather.gust)
+    ranges = List.filled_by(2 * gust + 1, i => stopping_range(scene, tilt, i - gust))
+    expect ranges.all(it => spread.shortest <= it.1 and it.0 <= spread.longest)
+    expect ranges.any(it => it.0 <= spread.shortest <= it.1)
+    expect ranges.any(it => it.0 <= spread.longest <= it.1)
+  }
+}
+
+test "a raised point's band goes to wherever a whole knot's spray stops" (
+  seed: u32,
+  branch: Branch,
+) {
+  (scene, tilt) = skin_shot(seed, branch)
+  if scene.layout.aim.y == 0 { return }
+  drawn = band(scene, tilt).outlines
+  for knots in -scene.weather.gust..=scene.weather.gust {
+    end = end_of(scene.stream_until_stopped(tilt, F64(knots)))
+    expect drawn.any(outline => outline.has(end))
+  }
 }
