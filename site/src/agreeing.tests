@@ -105,6 +105,6 @@ test "the page keeps its warning of the tower as the gusts grow" {
     expect painted(tab, ".lanes .branch-high")[9] == "gusty"
   }
 
-  // The strongest gusts from each side come nearest on their way up, and are drawn apart.
+  // The streams that stop on the tower are drawn apart from those that land on either side of it.
   expect tab.count(css(".branch-high .band")) == 3
 }

@@ -55,7 +55,9 @@ pub fn explanation(outcome: Outcome, truck: Truck) -> Text {
 }
 
 pub fn gust_spread(band: Band) -> Text {
-  "In gusts, {overshoot(band.shortest)} to {overshoot(band.longest)}."
+  range = "{overshoot(band.shortest)} to {overshoot(band.longest)}"
+  miss = band.widest_miss else return "In gusts, {range}."
+  "In gusts, it passes within {miss.to_fixed(1)} m, and lands {range}."
 }
 
 fn overshoot(meters: F64) -> Text {

@@ -1,18 +1,27 @@
 // How far gusts move a stream while the nozzle is held still.
 import ./geometry { Point, squared_distance }
-import ./paths { covers, end_of, up_to }
+import ./obstacles { until_stopped }
+import ./paths { end_of, up_to }
 import ./scene { Scene }
 import ./strikes { Strike, first_strike }
 import ./units { Degrees }
 
-// A knot changes a path's length by a step or two, so more than this is a jump to another leg.
+// A knot changes a path's length by a step or two, so more than this is a jump past an obstacle.
 const most_steps_apart = 5
 
-// `overshoot` is how many meters past the landing point the stream goes, or negative if it's short.
-data Edge { path: List<Point>, overshoot: F64 }
+// `overshoot` is how many meters past the landing point the stream stops, along the ground, or
+// negative if it's short. `miss` is how near it would pass that point with nothing in its way.
+data Edge { path: List<Point>, overshoot: F64, miss: F64 }
 
-// `shortest` and `longest` are the least and the greatest overshoot.
-pub data Band { outlines: List<List<Point>>, shortest: F64, longest: F64, strike: Strike? }
+// `shortest` and `longest` are the least and the greatest overshoot. Only a raised landing point
+// has a `widest_miss`.
+pub data Band {
+  outlines: List<List<Point>>,
+  shortest: F64,
+  longest: F64,
+  widest_miss: F64?,
+  strike: Strike?,
+}
 
 // The strongest gusts aren't always the ones that miss by most, so this takes in every whole knot.
 pub fn band(scene: Scene, tilt: Degrees) -> Band {
@@ -25,18 +34,25 @@ pub fn band(scene: Scene, tilt: Degrees) -> Band {
     (shortest, longest) = (min(shortest, it.overshoot), max(longest, it.overshoot))
   }
 
-  Band { outlines: outlines(edges), shortest, longest, strike: first_strike(scene, tilt) }
+  Band {
+    outlines: outlines(edges),
+    shortest,
+    longest,
+    widest_miss: if scene.layout.aim.y > 0 { edges.map(it => it.miss).max() } else { none },
+    strike: first_strike(scene, tilt),
+  }
 }
 
+// For a landing point on the ground, what counts is where the water would come down on open ground.
 fn edge(scene: Scene, tilt: Degrees, gust: F64) -> Edge {
-  (target, stream) = (scene.layout.aim.point(), scene.stream(tilt, gust))
-  path = if target.y == 0 { copy stream } else { up_to(stream, target) }
-  miss = F64(squared_distance(end_of(path), target)).sqrt() / 100.0
-  Edge { path, overshoot: if covers(stream, target) { miss } else { -miss } }
+  (aim, stream) = (scene.layout.aim.point(), scene.stream(tilt, gust))
+  miss = F64(squared_distance(end_of(up_to(stream, aim)), aim)).sqrt() / 100.0
+  path = if aim.y == 0 { stream } else { until_stopped(stream, scene.layout.obstacles) }
+  Edge { overshoot: F64((end_of(path).x - aim.x) * scene.layout.facing()) / 100.0, path, miss }
 }
 
-// One gust's stream may come nearest to a raised target on its way down, and the next one's on its
-// way up. A single outline would then leave out the streams before it, so a new one starts there.
+// One gust's stream may stop on an obstacle, and the next one's go far past it. A single outline
+// would then take in the obstacle's shadow, so a new one starts there.
 fn outlines(edges: [Edge]) -> List<List<Point>> {
   var found = List<List<Point>>(), first = 0
   for i, last in edges {

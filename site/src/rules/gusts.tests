@@ -13,23 +13,23 @@ test "gusts spread the high arc more than the low one, whichever way the truck f
   expect high.shortest.is_near(-6.91, 0.03) and high.longest.is_near(6.69, 0.03)
 }
 
-test "above the ground too, a gust from ahead leaves the stream short, and one from behind long" {
+test "above the ground, short and long say where the water lands, whichever way the truck faces" {
   var scene = sample(each(20, 100), gust: 5)
   scene.layout.aim.y = 10
-  tilt: Degrees = each(24.5, 65.8)
-  for knots in 1..=5 {
-    expect edge(scene, tilt, F64(-knots)).overshoot < 0.0 < edge(scene, tilt, F64(knots)).overshoot
-  }
+  (low, high) = (band(scene, 24.5), band(scene, 65.8))
+  expect low.shortest.is_near(12.96, 0.03) and low.longest.is_near(21.02, 0.03)
+  expect high.shortest.is_near(-4.15, 0.03) and high.longest.is_near(9.25, 0.03)
 }
 
-test "a stream that's still rising is long if it passes above the target" {
+test "a stream that's still rising passes close to the target, and lands far beyond it" {
   var scene = sample(35, gust: 10)
   scene.layout.aim.y = 20
   arc = solve(scene, :low).arc() else panic("the low arc should reach")
   expect arc.path.max_by(point => point.y) == end_of(arc.path)
 
-  // A tailwind flattens a rising stream, so it's the gust from ahead that lifts it over the target.
-  expect edge(scene, arc.tilt, 10.0).overshoot < 0.0 < edge(scene, arc.tilt, -10.0).overshoot
+  spread = band(scene, arc.tilt)
+  expect spread.widest_miss?.is_near(0.1, 0.03) == true
+  expect spread.shortest.is_near(23.82, 0.03) and spread.longest.is_near(47.99, 0.03)
 }
 
 test "a fence that both edges miss is struck if it stands between them" {
@@ -67,16 +67,16 @@ test "a warning stays when the strongest gusts would carry the stream over the t
 }
 
 test "the band still takes in the streams that fall on the tower" {
-  [falling, rising] = band(beside_tower(10), 62.9).outlines else panic("it should have two parts")
-  expect falling.has(Point { x: 2978, y: 153 }) and falling.has(Point { x: 3693, y: 240 })
-  expect rising.all(point => point.x <= 1139)
+  [short, roof, long] = band(beside_tower(10), 62.9).outlines else panic("it has three parts")
+  expect short.has(Point { x: 872, y: 0 }) and long.has(Point { x: 3843, y: 0 })
+  expect roof.has(Point { x: 2806, y: 1402 }) and roof.has(Point { x: 3155, y: 1402 })
 }
 
-test "near the top of a stream, a weak gust can go long though both of the strongest fall short" {
-  var scene = sample(13, wind: -27, gust: 10)
+test "near the top of a stream, the widest miss can come from a gust on either side" {
+  (gust, miss) = each((1, 0.67), (10, 4.31))
+  var scene = sample(13, wind: -27, gust: gust)
   scene.layout.aim = Aim { x: 26, y: 29.1 }
-  expect edge(scene, 63.6, each(-10.0, 10.0)).overshoot < -0.7
-  expect band(scene, 63.6).longest.is_near(0.67, 0.03)
+  expect band(scene, 63.6).widest_miss?.is_near(miss, 0.03) == true
 }
 
 test "stronger gusts never narrow the spread or the band" (seed: u32, branch: Branch) {
@@ -85,6 +85,7 @@ test "stronger gusts never narrow the spread or the band" (seed: u32, branch: Br
   calmer.weather.gust /= 2
   (weaker, stronger) = (band(calmer, tilt), band(scene, tilt))
   expect stronger.shortest <= weaker.shortest and stronger.longest >= weaker.longest
+  expect (stronger.widest_miss else 0.0) >= (weaker.widest_miss else 0.0)
   for knots in -scene.weather.gust..=scene.weather.gust {
     end = end_of(edge(scene, tilt, F64(knots)).path)
     expect stronger.outlines.any(outline => outline.has(end))
@@ -100,7 +101,9 @@ test "the spread is as wide as in the fine simulation" (seed: u32, branch: Branc
   })
 
   spread = band(scene, tilt)
-  expect max(spread.shortest.abs(), spread.longest.abs()).is_near(misses.max() else 0.0, 0.05)
+  expect (spread.widest_miss is none) == (scene.layout.aim.y == 0)
+  widest = spread.widest_miss else max(spread.shortest.abs(), spread.longest.abs())
+  expect widest.is_near(misses.max() else 0.0, 0.05)
 }
 
 // The least and the greatest distance past the landing point at which the fine simulation's water
