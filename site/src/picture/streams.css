@@ -1,6 +1,8 @@
 .stream { pointer-events: none; }
 polyline { fill: none; stroke-linecap: round; stroke-linejoin: round; }
-.band { fill: var(--branch); opacity: 0.22; }
+.bands { opacity: 0.22; }
+/* With no gusts a band has no width, and its edge shows where the water goes on to. */
+.band { fill: var(--branch); stroke: var(--branch); stroke-width: 2; stroke-linejoin: round; }
 .arc { stroke: var(--branch); stroke-width: 4.5; }
 .ripples { stroke: #fff; stroke-width: 1.6; stroke-dasharray: 5 19; animation: run 0.5s linear infinite; }
 .tilt rect { fill: var(--branch); }

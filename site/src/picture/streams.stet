@@ -8,9 +8,11 @@ import ./frame
 pub view Stream(answer: Answer) {
   <g class="stream branch-{answer.branch.name}">
     if answer.band is some(band) {
-      for i, outline in band.outlines key i {
-        <polygon class="band" points={frame.points(outline)}/>
-      }
+      <g class="bands">
+        for i, outline in band.outlines key i {
+          <polygon class="band" points={frame.points(outline)}/>
+        }
+      </g>
     }
     match answer.outcome {
       :offered(arc) => <Offered arc={arc} branch={answer.branch}/>

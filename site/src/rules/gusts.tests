@@ -2,6 +2,7 @@ import ./aiming { Branch, solve }
 import ./fine { aim_of, cut_inside, cut_near, is_aimed_at, launch }
 import ./lessons { Lesson }
 import ./obstacles { Kind, Obstacle, first_hit }
+import ./paths { covers }
 import ./samples { crowded_shot, sample, skin_shot }
 import ./scene { Aim, Gust }
 
@@ -140,5 +141,20 @@ test "a raised point's band goes to wherever a whole knot's spray stops" (
   for knots in -scene.weather.gust..=scene.weather.gust {
     end = end_of(scene.stream_until_stopped(tilt, F64(knots)))
     expect drawn.any(outline => outline.has(end))
+  }
+}
+
+test "the band has no gap beside a fuselage, and leaves out the hull and its shadow" {
+  var scene = sample(0)
+  Lesson.cooling.set_up(edit scene)
+  scene.weather.gust = 6
+  drawn = band(scene, 63.9).outlines
+  for tenths in -59..=59 {
+    path = scene.stream_until_stopped(63.9, F64(tenths) / 10.0)
+    expect drawn.any(outline => covers(outline, path[path.size - 3]))
+  }
+
+  for dry in [Point { x: 6600, y: 750 }, Point { x: 6850, y: 500 }, Point { x: 6900, y: 100 }] {
+    expect not drawn.any(outline => covers(outline, dry))
   }
 }
