@@ -52,3 +52,28 @@ test "the nozzle closes when its arc is no longer offered" {
   expect text_of(tab, "attack").starts_with("Stopped") and tab.count(css(".jet")) == 0
   expect not tab.is_visible("Spray the low arc")
 }
+
+fn expect_no_spray(tab: BrowserTab) {
+  expect tab.count(css(".jet")) == 0 and tab.count(css("#attack")) == 0
+  expect tab.attribute(css(".flames"), "transform") == "scale(1)"
+  expect not tab.is_visible("Stop the low arc") and not tab.is_visible("Stop the high arc")
+}
+
+test "a new lesson's fire doesn't keep the hits that the last one took" {
+  tab = open_slow_tab()
+  tab.type("Gusts", "0")
+  tab.click("Spray the high arc")
+  wait(7s)
+  tab.click("Over the fuselage")
+  wait(2s)
+  expect_no_spray(tab)
+
+  tab.type("Gusts", "0")
+  tab.click("Spray the high arc")
+  wait(4s)
+  tab.click("Truck setup")
+  wait(3.5s)
+  expect text_of(tab, "attack").starts_with("Spraying")
+  wait(1s)
+  expect text_of(tab, "attack") == "Fire out after 8 s and 374 L."
+}
