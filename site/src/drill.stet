@@ -22,6 +22,12 @@ var draft: Scene? = none
 // This counts the changes, so that a drag can tell when the ground has changed under it.
 pub var revision = 0
 
+// This counts the times that a preview has moved what's on show, or put it back.
+var draft_moves = 0
+
+// This moves on whenever the drill that's on show does, saved or not, and never comes back.
+pub live edition = @revision + @draft_moves
+
 pub live settled = @saved.value.scene
 pub live current = @draft else @settled
 pub live throws = @saved.value.throws
@@ -30,18 +36,25 @@ pub live can_redo = @history.can_redo()
 
 // Shows a change to the saved scene, in place of any earlier preview, until `settle` or `abandon`.
 pub fn preview(make_change: fn(edit Scene)) {
-  var scene = @settled
-  make_change(edit scene)
-  @draft = scene
+  @draft = changed(make_change)
+  @draft_moves += 1
 }
 
 pub fn settle() { record(Drill { scene: @current, throws: @throws }) }
 
-pub fn abandon() { @draft = none }
+pub fn abandon() {
+  if @current != @settled { @draft_moves += 1 }
+  @draft = none
+}
 
 pub fn change(make_change: fn(edit Scene)) {
-  preview(make_change)
-  settle()
+  record(Drill { scene: changed(make_change), throws: @throws })
+}
+
+fn changed(make_change: fn(edit Scene)) -> Scene {
+  var scene = @settled
+  make_change(edit scene)
+  scene
 }
 
 pub fn add_throw(throw: Throw) { record(Drill { scene: @current, throws: @throws + [throw] }) }

@@ -5,24 +5,24 @@ import ./rules/aiming { Branch }
 import ./rules/attack { Attack }
 import ./rules/paths { end_of }
 
-pub var open_on: Branch? = none
+var branch_opened: Branch? = none
 var latest = Attack()
-var ended_at_revision: Int? = none
+var edition_attacked: Int? = none
 
-// An attack's result stays on show until the drill next changes, which lights the fire again.
-pub live shown = if @open_on is not none or @ended_at_revision == drill.revision {
-  some(@latest)
-} else {
-  none
-}
+// An attack belongs to one unchanged drill. Any change closes the nozzle and lights the fire again.
+live is_current = @edition_attacked == drill.edition
+pub live open_on = if @is_current { @branch_opened } else { none }
+pub live shown = if @is_current { some(@latest) } else { none }
 
 pub live arc = answers.arcs.first_where(answer => answer.branch == @open_on)?.outcome.arc()
 live gust = @latest.gust_share() * F64(drill.current.weather.gust)
 pub live stream = @arc.map(it => drill.current.stream_until_stopped(it.tilt, @gust))
 
-pub fn open(branch: Branch) { (@open_on, @latest) = (branch, Attack()) }
+pub fn open(branch: Branch) {
+  (@branch_opened, @latest, @edition_attacked) = (branch, Attack(), drill.edition)
+}
 
-pub fn close() { (@open_on, @ended_at_revision) = (none, drill.revision) }
+pub fn close() { @branch_opened = none }
 
 fn spray(ms: Size) {
   path = @stream else return close()

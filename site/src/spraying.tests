@@ -49,7 +49,7 @@ test "the nozzle closes when its arc is no longer offered" {
   wait(1s)
   tab.type("Wind", "-25")
   wait(1s)
-  expect text_of(tab, "attack").starts_with("Stopped") and tab.count(css(".jet")) == 0
+  expect_no_spray(tab)
   expect not tab.is_visible("Spray the low arc")
 }
 
