@@ -59,3 +59,25 @@ test "the page still works when the browser won't save" {
   tab.press_in("Truck", "right")
   expect place_of(tab, "Truck") == "17"
 }
+
+const notice =
+  "Your saved drill couldn't be read, so this is the first lesson, with made-up throws."
+
+test "a saved drill that's cut short brings a notice, and its text is kept" {
+  tab = open_tab("/")
+  expect not tab.is_visible(notice)
+  tab.click("Get upwind")
+  whole = tab.stored(:local, "drill") else panic("the drill should be saved")
+  cut = whole.first_bytes(whole.size - 20)
+  tab.store(:local, "drill", cut)
+  tab.reload()
+  expect tab.is_visible(notice) and tab.value("Wind") == "-10"
+
+  tab.click("Dismiss")
+  wait(1s)
+  expect not tab.is_visible(notice)
+  tab.type("Wind", "7")
+  tab.reload()
+  expect not tab.is_visible(notice) and tab.value("Wind") == "7"
+  expect tab.stored(:local, "drill.unread") == cut
+}
