@@ -81,3 +81,29 @@ test "a saved drill that's cut short brings a notice, and its text is kept" {
   expect not tab.is_visible(notice) and tab.value("Wind") == "7"
   expect tab.stored(:local, "drill.unread") == cut
 }
+
+test "however and whenever the saved drill is lost, the page says so until that's dismissed" {
+  set_time_limit(120s)
+  tab = open_tab("/")
+  tab.click("Get upwind")
+  whole = tab.stored(:local, "drill") else panic("the drill should be saved")
+  damaged = each(
+    "",
+    "null",
+    whole.replace("2800", "0"),
+    whole.replace("fence", "hedge"),
+    whole.replace("throws", "tosses"),
+  )
+
+  // The page hears this as another tab's write, and then finds it again as it loads.
+  tab.store(:local, "drill", damaged)
+  wait(1s)
+  expect tab.is_visible(notice) and tab.value("Wind") == "-10"
+  tab.reload()
+  tab.type("Wind", "7")
+  wait(10m)
+  expect tab.is_visible(notice)
+  tab.click("Dismiss")
+  wait(1s)
+  expect not tab.is_visible(notice)
+}
