@@ -1,4 +1,5 @@
 import widgets/shortcuts { Command }
+import widgets/toasts
 import widgets/tooltips { Tooltips }
 import ./drill
 import ./panels/desk { Desk }
@@ -25,6 +26,17 @@ fn press(event: KeyEvent) {
   }
 }
 
+// The notice outlasts the next save, which makes the drill readable but doesn't bring it back.
+task report_lost_drill {
+  run while drill.is_lost
+
+  toasts.show(
+    "Your saved drill couldn't be read, so this is the first lesson, with made-up throws.",
+    kind: :warning,
+    duration: 0s,
+  )
+}
+
 view Page() {
   // A slider whose touch is interrupted gets no change event, so its preview would stay on show.
   <main on.keydown={press(event)} on.touchcancel={drill.abandon()}>
@@ -45,5 +57,6 @@ view Page() {
     <Readouts/>
     <Desk/>
     <Tooltips/>
+    <toasts.ToastList/>
   </main>
 }

@@ -34,6 +34,9 @@ pub live throws = @saved.value.throws
 pub live can_undo = @history.can_undo()
 pub live can_redo = @history.can_redo()
 
+// A page that's already open keeps the last drill that it could read, and so has lost nothing.
+pub live is_lost = @saved.is_unreadable and @saved.found is none
+
 // Shows a change to the saved scene, in place of any earlier preview, until `settle` or `abandon`.
 pub fn preview(make_change: fn(edit Scene)) {
   @draft = changed(make_change)

@@ -82,7 +82,7 @@ test "a saved drill that's cut short brings a notice, and its text is kept" {
   expect tab.stored(:local, "drill.unread") == cut
 }
 
-test "however and whenever the saved drill is lost, the page says so until that's dismissed" {
+test "however the saved drill is lost, the page says so until that's dismissed" {
   set_time_limit(120s)
   tab = open_tab("/")
   tab.click("Get upwind")
@@ -95,11 +95,12 @@ test "however and whenever the saved drill is lost, the page says so until that'
     whole.replace("throws", "tosses"),
   )
 
-  // The page hears this as another tab's write, and then finds it again as it loads.
+  // The page hears this as another tab's write, and keeps its own drill until it's loaded again.
   tab.store(:local, "drill", damaged)
   wait(1s)
-  expect tab.is_visible(notice) and tab.value("Wind") == "-10"
+  expect not tab.is_visible(notice) and tab.value("Wind") == "-22"
   tab.reload()
+  expect tab.is_visible(notice) and tab.value("Wind") == "-10"
   tab.type("Wind", "7")
   wait(10m)
   expect tab.is_visible(notice)
