@@ -1,6 +1,8 @@
 // The tilts and distances in the page tests come from a separate, finer simulation.
 import test_tabs { css, open_blank_tab, open_tab, wait }
-import ./reading { number_in, readout, text_of }
+import ./reading { number_in, open_on, readout, text_of }
+import ./rules/flight { Model }
+import ./rules/samples { sample }
 
 with test_tabs
 
@@ -61,6 +63,18 @@ test "the tape runs from the nozzle to the longest throw, and on to the one in s
   tab = open_tab("/")
   expect tab.attribute(css(".tape"), "d") == "M150 20H655m0-6v12"
   expect tab.attribute(css(".still"), "d") == "M655 20H765m0-6v12"
+}
+
+test "there's no longest throw when the wind blows all the water back" {
+  var scene = sample(15, wind: -40)
+  (scene.model, scene.truck.nozzle_height) = (Model { speed: 15.0, drag: 0.05 }, 10)
+  tab = open_on(scene)
+  expect readout(tab, "reach") == ["None", "The wind blows all the water back behind the nozzle."]
+  expect tab.count(css(".tape")) == 0
+  expect tab.attribute(css(".still"), "d")?.starts_with("M150 ") == true
+
+  scene.truck.nozzle_height = 4
+  expect readout(open_on(scene), "reach")[0] == "1.2 m"
 }
 
 test "the shading begins where the longest throw just reaches, and the truck can be sent there" {
