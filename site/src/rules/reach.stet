@@ -3,7 +3,10 @@ import ./flight { Jet }
 import ./scene { Truck }
 import ./units { Degrees, Meters }
 
-pub data Reach { tilt: Degrees, distance: Meters }
+// A throw is measured forward from the nozzle.
+pub type Ahead = Meters where it >= 0
+
+pub data Reach { tilt: Degrees, distance: Ahead }
 
 // Tries each degree up from the lowest tilt, and the highest tilt itself.
 pub fn longest(jet: Jet, truck: Truck) -> Reach {
