@@ -28,12 +28,13 @@ pub view Readouts() {
     for answer in answers.arcs { <ArcReadout answer={answer}/> }
     <section id="reach">
       <h2>"Longest throw"</h2>
-      <strong>"{answers.longest.distance} m"</strong>
-      <p>
-        {wording.against_still_air(
-          answers.longest.distance - answers.longest_in_still_air.distance
-        )}
-      </p>
+      if answers.longest.distance is some(distance) {
+        <strong>"{distance} m"</strong>
+        <p>{wording.against_still_air(distance - answers.throw_in_still_air)}</p>
+      } else {
+        <strong>"None"</strong>
+        <p>"The wind blows all the water back behind the nozzle."</p>
+      }
     </section>
     <ParkingReadout/>
     <section id="water">

@@ -36,8 +36,8 @@ view Strip(stretch: Stretch, ...rect) {
 pub view ReachTape() {
   scene = drill.current
   (start, scale) = (at_mark(scene.layout.truck_at), at_mark(scene.layout.facing()))
-  end = start + F64(answers.longest.distance) * scale
-  still_end = start + F64(answers.longest_in_still_air.distance) * scale
+  end = answers.longest.distance.map(it => start + F64(it) * scale)
+  still_end = start + F64(answers.throw_in_still_air) * scale
 
   <g class="reach" aria-hidden="true">
     if answers.arcs.all(answer => answer.outcome is :out_of_range) {
@@ -46,8 +46,8 @@ pub view ReachTape() {
         points={frame.points(scene.stream_until_stopped(answers.longest.tilt))}
       />
     }
-    <path class="still" d="M{end} 20H{still_end}m0-6v12"/>
-    <path class="tape" d="M{start} 20H{end}m0-6v12"/>
+    <path class="still" d="M{end else start} 20H{still_end}m0-6v12"/>
+    if end is some(x) { <path class="tape" d="M{start} 20H{x}m0-6v12"/> }
   </g>
 }
 

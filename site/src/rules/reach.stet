@@ -6,7 +6,8 @@ import ./units { Degrees, Meters }
 // A throw is measured forward from the nozzle.
 pub type Ahead = Meters where it >= 0
 
-pub data Reach { tilt: Degrees, distance: Ahead }
+// There's no distance if the wind blows all the water back behind the nozzle.
+pub data Reach { tilt: Degrees, distance: Ahead? }
 
 // Tries each degree up from the lowest tilt, and the highest tilt itself.
 pub fn longest(jet: Jet, truck: Truck) -> Reach {
@@ -19,5 +20,5 @@ pub fn longest(jet: Jet, truck: Truck) -> Reach {
     if distance > farthest { (best, farthest) = (tilt, distance) }
   }
 
-  Reach { tilt: best, distance: units.nearest_tenth(farthest) }
+  Reach { tilt: best, distance: Ahead.of(units.nearest_tenth(farthest)) }
 }

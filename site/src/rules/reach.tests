@@ -1,5 +1,7 @@
 import ./fine { launch }
+import ./flight { Model }
 import ./samples { busy_scene, sample }
+import ./scene { Scene }
 
 test "the longest throw keeps to the tilt limits" {
   var scene = sample(0)
@@ -26,8 +28,7 @@ test "the fine simulation gives the throws that the parking and page tests quote
   expect (throws.max() else 0.0).is_near(distance, 0.05)
 }
 
-test "no tilt within the limits throws farther in the fine simulation" (seed: u32) {
-  scene = busy_scene(seed)
+fn expect_true_reach(scene: Scene) {
   (lowest, highest) = (F64(scene.truck.lowest_tilt), F64(scene.truck.highest_tilt))
   facing = if F64(scene.layout.aim.x) < F64(scene.layout.truck_at) { -1.0 } else { 1.0 }
   throws = List
@@ -35,5 +36,20 @@ test "no tilt within the limits throws farther in the fine simulation" (seed: u3
     .map(tilt => (launch(scene, tilt).landing() - F64(scene.layout.truck_at)) * facing)
 
   // The distance is rounded to a tenth of a meter.
-  expect F64(longest(scene.jet(), scene.truck).distance).is_near(throws.max() else 0.0, 0.1)
+  farthest = throws.max() else 0.0
+  match longest(scene.jet(), scene.truck).distance {
+    some(distance) => expect F64(distance).is_near(farthest, 0.1)
+    none => expect farthest < 0.0
+  }
+}
+
+test "no tilt within the limits throws farther in the fine simulation" (seed: u32) {
+  expect_true_reach(busy_scene(seed))
+}
+
+test "the weakest jet has a longest throw until the wind blows it all back" {
+  var scene = sample(15, wind: -each(20..=40))
+  scene.model = Model { speed: 15.0, drag: 0.05 }
+  (scene.truck.nozzle_height, scene.truck.lowest_tilt) = (each(3, 10, 15), each(-45, 0))
+  expect_true_reach(scene)
 }
