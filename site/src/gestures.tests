@@ -85,6 +85,37 @@ test "the arrow keys move a piece, and Shift moves it further" {
   expect text_of(tab, "aiming") == "Aiming 39.0 m away and 1.0 m up"
 }
 
+test "the keyboard alone can rest the landing point on a skin" {
+  tab = open_tab("/")
+  expect tab.has_text(css("figcaption"), "W, A, S and D move the crosshair 0.1 m")
+  for _ in 0..20 {
+    if not tab.is_focused("Landing point") { tab.press("tab") }
+  }
+
+  for (key, times) in [("right", 4), ("d", 1), ("shift+up", 1), ("up", 3), ("s", 4)] {
+    for _ in 0..times { tab.press(key) }
+  }
+
+  expect text_of(tab, "aiming") == "Aiming 49.1 m away and 7.6 m up"
+}
+
+test "W, A, S and D move the landing point a tenth each way, and move nothing else" {
+  tab = open_tab("/")
+  tab.press_in("Truck", "d")
+  for key in ["s", "alt+w"] { tab.press_in("Landing point", key) }
+  expect tab.is_disabled("Undo")
+  for (key, expected) in [
+    ("w", "45.0 m away and 0.1"),
+    ("a", "44.9 m away and 0.1"),
+    ("shift+w", "44.9 m away and 0.2"),
+    ("d", "45.0 m away and 0.2"),
+    ("s", "45.0 m away and 0.1"),
+  ] {
+    tab.press_in("Landing point", key)
+    expect text_of(tab, "aiming") == "Aiming {expected} m up"
+  }
+}
+
 test "an interrupted touch puts the wind back" {
   tab = open_tab("/")
   tab.resize(390, 800)

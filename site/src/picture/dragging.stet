@@ -8,6 +8,9 @@ import ./frame
 // A press that moves less than this many pixels is a click, and moves nothing.
 const slack = 3.0
 
+// In centimeters. Only the landing point can stand between two marks.
+const fine_step = 10
+
 // `start` is where the piece was, and `press` is the event that picked it up.
 data Hold { piece: Piece, start: Point, press: Press, revision: Int, has_moved: Bool = false }
 data Press { pointer: Int, x: F64, y: F64 }
@@ -67,6 +70,10 @@ fn nudge(piece: Piece, event: KeyEvent) {
     "ArrowRight" => (step, 0)
     "ArrowUp" => (0, step)
     "ArrowDown" => (0, -step)
+    "a" | "A" if piece == :aim => (-fine_step, 0)
+    "d" | "D" if piece == :aim => (fine_step, 0)
+    "w" | "W" if piece == :aim => (0, fine_step)
+    "s" | "S" if piece == :aim => (0, -fine_step)
     else => return
   }
 

@@ -11,7 +11,14 @@ import ./scenery { Scenery }
 import ./streams { Stream, Water }
 
 pub view Stage() {
-  <figure><Ground/><Legend/></figure>
+  <figure>
+    <Ground/>
+    <Legend/>
+    <figcaption>
+      "Tab to a piece, and the arrow keys move it 1 m, or 5 m with Shift. "
+      "W, A, S and D move the crosshair 0.1 m up, left, down and right."
+    </figcaption>
+  </figure>
 }
 
 view Ground() {
