@@ -5,7 +5,7 @@ import ./scene { Aim, Layout, Scene }
 import ./strikes { first_strike }
 import ./units { Meters }
 
-// From a gusty spot the arc is offered, but with a warning. Its steady stream may strike too.
+// From a gusty spot the arc is offered with a warning, either of a gust or of its steady stream.
 pub type Rating = unworkable | gusty | clear
 
 pub const workable: List<Rating> = [:gusty, :clear]
