@@ -29,8 +29,10 @@ pub live lanes: List<Lane> = [
 pub live spots = @survey.either
 
 pub live longest = reach.longest(@jet, @truck)
+
 pub live throw_in_still_air =
   reach.longest(@still_jet, @truck).distance else panic("still air blows no water back")
+
 pub live water_seconds = water.seconds_available(@truck.tank, @truck.flow)
 
 fn answer(branch: Branch) -> Answer {
