@@ -2,6 +2,7 @@ import random
 import ./aiming { Branch, solve }
 import ./flight { Model }
 import ./geometry { Point }
+import ./lessons { Lesson, first_scene }
 import ./obstacles { Kind, Mark, Obstacle }
 import ./placing { put, snapped }
 import ./scene { Aim, Gust, Layout, Scene, Truck, Weather, Wind }
@@ -20,6 +21,12 @@ pub fn sample(
     weather: Weather { wind, gust },
     layout: Layout { truck_at, fire_at: 60, aim: Aim { x: 60 }, obstacles },
   }
+}
+
+pub fn lesson(chosen: Lesson) -> Scene {
+  var scene = first_scene()
+  chosen.set_up(edit scene)
+  scene
 }
 
 // In a generated Scene the target is seldom in reach, with an obstacle near the stream. In these it

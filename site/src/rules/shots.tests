@@ -1,16 +1,9 @@
 import ./aiming { Branch, Fan, solve, solve_with }
 import ./fine { Place, aim_of, cut_inside, depth_in, launch, place_of }
 import ./flight { Model }
-import ./lessons { Lesson, first_scene }
 import ./obstacles { Obstacle }
-import ./samples { busy_scene, crowded_shot, sample, skin_shot }
+import ./samples { busy_scene, crowded_shot, lesson, sample, skin_shot }
 import ./scene { Aim }
-
-fn lesson(chosen: Lesson) -> Scene {
-  var scene = first_scene()
-  chosen.set_up(edit scene)
-  scene
-}
 
 test "a shot at the ground is stopped, falls short, hits or goes long" {
   scene = lesson(:headwind)
