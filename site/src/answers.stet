@@ -1,5 +1,5 @@
 // What the rules make of the scene that's on the page.
-import ./drill
+import ./on_show
 import ./rules/aiming { Branch, Fan, Outcome }
 import ./rules/gusts { Band }
 import ./rules/parking { Rating }
@@ -10,10 +10,10 @@ pub data Answer { key branch: Branch, outcome: Outcome, band: Band? }
 pub data Lane { key branch: Branch, ratings: List<Rating> }
 
 // These are named so that the work that depends on them isn't redone for every drag.
-live truck = drill.current.truck
-live jet = drill.current.jet()
-live still_jet = drill.current.jet_in(0)
-live unparked = parking.parked_at(drill.current, 0)
+live truck = on_show.scene.truck
+live jet = on_show.scene.jet()
+live still_jet = on_show.scene.jet_in(0)
+live unparked = parking.parked_at(on_show.scene, 0)
 live fan = Fan(@jet)
 
 pub live arcs = Branch.all.map(branch => answer(branch))
@@ -36,6 +36,6 @@ pub live throw_in_still_air =
 pub live water_seconds = water.seconds_available(@truck.tank, @truck.flow)
 
 fn answer(branch: Branch) -> Answer {
-  outcome = aiming.solve_with(@fan, drill.current, branch)
-  Answer { branch, outcome, band: outcome.arc().map(arc => gusts.band(drill.current, arc.tilt)) }
+  outcome = aiming.solve_with(@fan, on_show.scene, branch)
+  Answer { branch, outcome, band: outcome.arc().map(arc => gusts.band(on_show.scene, arc.tilt)) }
 }

@@ -2,7 +2,10 @@ import widgets/shortcuts { Command }
 import widgets/toasts
 import widgets/tooltips { Tooltips }
 import ./drill
+import ./examiner
+import ./on_show
 import ./panels/desk { Desk }
+import ./panels/questions { TestCard, TestStarter }
 import ./panels/readouts { Readouts, Verdict }
 import ./panels/toolbar { Toolbar }
 import ./panels/weather { WeatherControls }
@@ -44,18 +47,26 @@ view Page() {
       <hgroup>
         <h1>"Water Stream Reach"</h1>
         <p>
-          "Drag the crosshair, the truck or the fuselage, and see what the wind does to the stream."
+          if examiner.is_running {
+            "Judge the wind, and put the water on the crosshair."
+          } else {
+            "Drag the crosshair, the truck or the fuselage, and see what the wind does to the stream."
+          }
         </p>
       </hgroup>
-      <Toolbar/>
+      if not examiner.is_running { <Toolbar/> }
     </header>
     <div class="scene">
-      <Verdict/>
+      if on_show.has_answers { <Verdict/> }
       <Stage/>
     </div>
-    <div class="controls"><WeatherControls/></div>
-    <Readouts/>
-    <Desk/>
+    if examiner.current is some(quiz) {
+      <TestCard quiz={quiz}/>
+    } else {
+      <div class="controls"><WeatherControls/><TestStarter/></div>
+    }
+    if on_show.has_answers { <Readouts/> }
+    if not examiner.is_running { <Desk/> }
     <Tooltips/>
     <toasts.ToastList/>
   </main>

@@ -19,7 +19,11 @@ var history = History<Drill>.new()
 // The scene in the middle of a drag, which is neither saved nor a step to undo.
 var draft: Scene? = none
 
-// This counts the changes, so that a drag can tell when the ground has changed under it.
+// While the drill is locked, nothing on this page can change it.
+pub var is_locked = false
+
+// This counts the changes, so that a drag can tell when the ground has changed under it. Locking
+// and unlocking count too.
 pub var revision = 0
 
 // This counts the times that a preview has moved what's on show, or put it back.
@@ -39,6 +43,7 @@ pub live is_lost = @saved.is_unreadable and @saved.found is none
 
 // Shows a change to the saved scene, in place of any earlier preview, until `settle` or `abandon`.
 pub fn preview(make_change: fn(edit Scene)) {
+  if @is_locked { return }
   @draft = changed(make_change)
   @draft_moves += 1
 }
@@ -68,16 +73,27 @@ pub fn remove_throw(index: Size) {
 
 pub fn step_back() {
   var drill = copy @saved.value
-  if @history.undo(edit drill) { save(drill) }
+  if not @is_locked and @history.undo(edit drill) { save(drill) }
 }
 
 pub fn step_forward() {
   var drill = copy @saved.value
-  if @history.redo(edit drill) { save(drill) }
+  if not @is_locked and @history.redo(edit drill) { save(drill) }
+}
+
+pub fn lock() {
+  @is_locked = true
+  @revision += 1
+  abandon()
+}
+
+pub fn unlock() {
+  @is_locked = false
+  @revision += 1
 }
 
 fn record(drill: Drill) {
-  if drill == @saved.value { return abandon() }
+  if @is_locked or drill == @saved.value { return abandon() }
   @history.record(@saved.value)
   save(drill)
 }
@@ -91,6 +107,6 @@ fn save(drill: Drill) {
 // The history goes, since Undo would erase the other tab's work.
 fn follow_other_tab() {
   @history.clear()
-  @revision += 1
+  unlock()
   abandon()
 }

@@ -55,4 +55,9 @@ pub fn drag(tab: BrowserTab, from: (F64, F64), to: (F64, F64)) {
   tab.pointer_up()
 }
 
-pub fn place_of(tab: BrowserTab, piece: Str) -> Text? { tab.attribute(piece, "aria-valuenow") }
+pub fn place_of(tab: BrowserTab, piece: Str) -> Text? {
+  tab.attribute(css("[aria-label='{piece}']"), "aria-valuenow")
+}
+
+// A question's number, wind, distance and water, or nothing if none is on show.
+pub fn question(tab: BrowserTab) -> List<Text> { tab.texts(css("#question > *")) }

@@ -3,6 +3,7 @@ import ./rules/aiming { Branch, Outcome }
 import ./rules/attack { Attack }
 import ./rules/gusts { Band }
 import ./rules/parking { Rating, Span, distances }
+import ./rules/quiz { Hindrance, seconds_in_a_shot }
 import ./rules/scene { Aim, Layout, Truck }
 import ./rules/strikes { Strike }
 import ./rules/units { Meters, meters_per_second_in_a_knot }
@@ -103,4 +104,12 @@ pub fn attack_report(attack: Attack, truck: Truck, is_open: Bool) -> Text {
   }
 
   "{ending} after {attack.elapsed_ms / 1000} s and {attack.liters_used().with_commas()} L."
+}
+
+pub fn invitation(hindrance: Hindrance?) -> Text {
+  match hindrance {
+    none => "Five questions on this drill, with the answers hidden."
+    some(:little_water) => "A test needs at least {seconds_in_a_shot} s of water in the tank."
+    some(:no_room) => "A test needs room for the truck. Move it off the fire or the obstacle."
+  }
 }

@@ -10,9 +10,10 @@ table Topic | title: Str {
   obstacles | "Obstacles"
 }
 
-pub view Desk() {
-  var topic = Topic.model
+// This is kept outside the view, which goes during a test.
+var topic = Topic.model
 
+pub view Desk() {
   <section class="card stack" aria-label="For the instructor">
     <tabs.Tabs
       id="desk"

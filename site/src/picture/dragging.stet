@@ -22,7 +22,7 @@ live hold = if @last_hold?.revision == drill.revision { @last_hold } else { none
 live is_holding = @hold is not none
 
 fn pick_up(piece: Piece, event: PointerEvent) {
-  if event.button != 0 or @is_holding { return }
+  if event.button != 0 or @is_holding or drill.is_locked { return }
   ground = page.rect("#ground") else return
   press = Press { pointer: event.id, x: event.client_x - ground.x, y: event.client_y - ground.y }
   @last_hold = Hold {
@@ -84,18 +84,21 @@ fn nudge(piece: Piece, event: KeyEvent) {
 
 // A browser may ignore `touch-action` inside an SVG, so this prevents the touch from scrolling.
 pub view Movable(piece: Piece, label: Str, children: view()) {
+  live is_movable = not drill.is_locked
+
   <g
-    class="movable"
+    class.movable={@is_movable}
     class.held={@hold?.piece == piece}
-    tabindex="0"
+    tabindex={if @is_movable { some(0) } else { none }}
     role="slider"
     aria-label={label}
+    aria-disabled={not @is_movable}
     aria-valuemin="0"
     aria-valuemax="120"
     aria-valuenow={F64(position(drill.current.layout, piece).x) / 100.0}
     on.pointerdown={pick_up(piece, event)}
     on.pointermove={}
-    on.touchstart.prevent={}
+    on.touchstart={if @is_movable { event.prevent_default() }}
     on.keydown={nudge(piece, event)}
   >
     children()

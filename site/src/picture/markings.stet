@@ -1,6 +1,6 @@
 // What's painted on the apron: where to park, and how far the stream can go.
 import ../answers { Lane }
-import ../drill
+import ../on_show
 import ../rules/parking { Stretch, stretches, workable }
 import ./frame { at_mark }
 
@@ -10,7 +10,7 @@ pub view ParkingLanes() {
       <Strip class="workable" stretch={stretch} y="0" height="54"/>
     }
     for lane in answers.lanes { <ParkingLane lane={lane}/> }
-    <path class="truck-line" d="M{at_mark(drill.current.layout.truck_at)} 0v26m0 24v58"/>
+    <path class="truck-line" d="M{at_mark(on_show.scene.layout.truck_at)} 0v26m0 24v58"/>
   </g>
 }
 
@@ -34,7 +34,7 @@ view Strip(stretch: Stretch, ...rect) {
 
 // A tape from the nozzle to the longest throw, with what the wind has taken or added.
 pub view ReachTape() {
-  scene = drill.current
+  scene = on_show.scene
   (start, scale) = (at_mark(scene.layout.truck_at), at_mark(scene.layout.facing()))
   end = answers.longest.distance.map(it => start + F64(it) * scale)
   still_end = start + F64(answers.throw_in_still_air) * scale

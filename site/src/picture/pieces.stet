@@ -105,17 +105,17 @@ view Flames(size: F64) {
   </g>
 }
 
-pub view Crosshair(aim: Aim, is_reached: Bool) {
+pub view Crosshair(aim: Aim, is_unreachable: Bool) {
   <g
     class="crosshair"
-    class.missed={not is_reached}
+    class.missed={is_unreachable}
     transform="translate({frame.units(aim.point().x)} {frame.units(-aim.point().y)})"
   >
     <circle class="grip" r="21"/>
     <circle class="halo" r="10"/>
     <circle class="ring" r="10"/>
     <path class="ring" d="M-16 0h10M16 0h-10M0-16v10M0 16v-10"/>
-    if not is_reached {
+    if is_unreachable {
       <g class="refusal">
         <path d="M0-18V-58"/>
         <rect x="-58" y="-82" width="116" height="24" rx="12"/>

@@ -2,7 +2,9 @@
 import page
 import ../answers
 import ../drill
+import ../examiner
 import ../nozzle
+import ../on_show
 import ./dragging { Movable }
 import ./frame
 import ./markings { Legend, ParkingLanes, ReachTape }
@@ -13,17 +15,21 @@ import ./streams { Stream, Water }
 pub view Stage() {
   <figure>
     <Ground/>
-    <Legend/>
-    <figcaption>
-      "Tab to a piece, and the arrow keys move it 1 m, or 5 m with Shift. "
-      "W, A, S and D move the crosshair 0.1 m up, left, down and right."
-    </figcaption>
+    if on_show.has_answers { <Legend/> }
+    if not examiner.is_running {
+      <figcaption>
+        "Tab to a piece, and the arrow keys move it 1 m, or 5 m with Shift. "
+        "W, A, S and D move the crosshair 0.1 m up, left, down and right."
+      </figcaption>
+    }
   </figure>
 }
 
 view Ground() {
-  live layout = drill.current.layout
+  live layout = on_show.scene.layout
   live arc = answers.arcs.filter_map(answer => answer.outcome.arc()).first()
+  live is_unreachable = on_show.has_answers and @arc is none
+  live tilt = if on_show.has_answers { nozzle.arc?.tilt else @arc?.tilt else 0 } else { 0 }
   live middle = (F64(drill.settled.layout.truck_at) + F64(drill.settled.layout.aim.x)) * 5.0
 
   // Where the picture is wider than the screen, this brings the stream into view.
@@ -46,9 +52,11 @@ view Ground() {
       on.pointerup={dragging.put_down(event)}
       on.pointercancel={dragging.cancel()}
     >
-      <Scenery wind={drill.current.weather.wind}/>
-      <ParkingLanes/>
-      <ReachTape/>
+      <Scenery wind={on_show.scene.weather.wind}/>
+      if on_show.has_answers {
+        <ParkingLanes/>
+        <ReachTape/>
+      }
       for i, obstacle in @layout.obstacles key i {
         <Movable piece={:obstacle(i)} label="Obstacle {i + 1}, {obstacle.kind.label}">
           <Structure obstacle={obstacle}/>
@@ -57,15 +65,17 @@ view Ground() {
       <Movable piece={:fire} label="Fire">
         <FirePan at={@layout.fire_at} size={nozzle.shown?.fire_size() else 1.0}/>
       </Movable>
-      <g class.faded={nozzle.stream is not none}>
-        for answer in answers.arcs { <Stream answer={answer}/> }
-      </g>
+      if on_show.has_answers {
+        <g class.faded={nozzle.stream is not none}>
+          for answer in answers.arcs { <Stream answer={answer}/> }
+        </g>
+      }
       if nozzle.stream is some(path) { <Water path={path}/> }
       <Movable piece={:truck} label="Truck">
-        <FireTruck scene={drill.current} tilt={nozzle.arc?.tilt else @arc?.tilt else 0}/>
+        <FireTruck scene={on_show.scene} tilt={@tilt}/>
       </Movable>
       <Movable piece={:aim} label="Landing point">
-        <Crosshair aim={@layout.aim} is_reached={@arc is not none}/>
+        <Crosshair aim={@layout.aim} is_unreachable={@is_unreachable}/>
       </Movable>
     </svg>
   </div>
