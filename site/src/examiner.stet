@@ -2,8 +2,12 @@
 import widgets/toasts
 import ./drill
 import ./rules/quiz { Quiz }
+import ./rules/units { Degrees }
 
 var latest: Quiz? = none
+
+// Where the trainee has set the nozzle.
+pub var tilt: Degrees = 0
 
 // The drill is locked for as long as a test lasts, and a change in another tab unlocks it.
 pub live current = if drill.is_locked { @latest } else { none }
@@ -11,7 +15,25 @@ pub live is_running = @current is not none
 
 pub fn start() {
   @latest = Quiz.start(drill.settled) else return
+  @tilt = 0
   drill.lock()
+}
+
+pub fn set_tilt(wanted: Degrees) {
+  if @current?.can_tilt_to(wanted) == true { @tilt = wanted }
+}
+
+pub fn shoot(entered: Degrees) { take_step(it => it.shoot(entered)) }
+
+pub fn go_on() {
+  take_step(it => it.go_on())
+  @tilt = 0
+}
+
+fn take_step(step: fn(edit Quiz)) {
+  var next = @current else return
+  step(edit next)
+  @latest = next
 }
 
 pub fn leave() {

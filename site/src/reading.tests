@@ -61,3 +61,11 @@ pub fn place_of(tab: BrowserTab, piece: Str) -> Text? {
 
 // A question's number, wind, distance and water, or nothing if none is on show.
 pub fn question(tab: BrowserTab) -> List<Text> { tab.texts(css("#question > *")) }
+
+// What's said of each of the question's tries.
+pub fn upshots(tab: BrowserTab) -> List<Text> { tab.texts(css("#tries b")) }
+
+pub fn shoot(tab: BrowserTab, tilt: Str) {
+  tab.type("Tilt (°)", tilt)
+  tab.click("Shoot")
+}

@@ -3,8 +3,9 @@ import ./rules/aiming { Branch, Outcome }
 import ./rules/attack { Attack }
 import ./rules/gusts { Band }
 import ./rules/parking { Rating, Span, distances }
-import ./rules/quiz { Hindrance, seconds_in_a_shot }
+import ./rules/quiz { Hindrance, Try, seconds_in_a_shot }
 import ./rules/scene { Aim, Layout, Truck }
+import ./rules/shots { Effect }
 import ./rules/strikes { Strike }
 import ./rules/units { Meters, meters_per_second_in_a_knot }
 
@@ -111,5 +112,32 @@ pub fn invitation(hindrance: Hindrance?) -> Text {
     none => "Five questions on this drill, with the answers hidden."
     some(:little_water) => "A test needs at least {seconds_in_a_shot} s of water in the tank."
     some(:no_room) => "A test needs room for the truck. Move it off the fire or the obstacle."
+  }
+}
+
+// What the trainee did.
+pub fn attempt(made: Try) -> Text {
+  if made is :shot(shot) { "Shot at {shot.tilt}°" } else { "Can't reach from here" }
+}
+
+// What came of it.
+pub fn upshot(made: Try) -> Text {
+  match made {
+    :shot(shot) => shot_effect(shot.effect)
+    :wrong_call => "Wrong: an arc does reach."
+    :right_call => "Right. Now park where an arc reaches."
+    :nowhere_to_park => "Right, and there's nowhere to park that would do."
+    :parked(true) => "Right, and an arc reaches from where you parked."
+    :parked(false) => "Right, but no arc reaches from where you parked."
+  }
+}
+
+fn shot_effect(effect: Effect) -> Text {
+  match effect {
+    :hit => "Hit."
+    :stopped(kind) => "Stopped by the {kind.label}."
+    :short(meters) => "{meters} m short."
+    :long(meters) => "{meters} m long."
+    :missed(meters) => "Missed by {meters} m."
   }
 }

@@ -2,7 +2,8 @@
 import icons { Icon }
 import ../drill
 import ../examiner
-import ../rules/quiz { Quiz, hindrance }
+import ../rules/quiz { Question, Quiz, hindrance, most_tries, seconds_in_a_shot }
+import ../rules/units { Degrees }
 import ../wording
 
 // This stands under the picture, where a longer sentence can't push that down during a drag.
@@ -30,7 +31,9 @@ pub view TestCard(quiz: Quiz) {
   }
 
   <section class="card test" aria-label="The test">
-    <Facts quiz={quiz}/>
+    <Facts quiz={quiz} key={quiz.at}/>
+    if quiz.phase == :aiming { <Aiming quiz={quiz}/> } else { <Finished quiz={quiz}/> }
+    <Tries question={quiz.question()}/>
     <button class="ghost leave" on.click={leave()}>
       <Icon name={icons.log_out}/>"Leave the test"
     </button>
@@ -43,5 +46,79 @@ view Facts(quiz: Quiz) {
     <p><b>{wording.wind(quiz.scene().tailwind())}</b></p>
     <p>{wording.landing_point(quiz.scene().layout)}</p>
     <p>"{quiz.seconds_left} s of water left"</p>
+  </div>
+}
+
+view Aiming(quiz: Quiz) {
+  // The field may hold a tilt that can't be shot. The nozzle stays at the last one that could.
+  var entry: Degrees? = 0
+
+  fn slide(tenths: Int) {
+    @entry = Degrees.units(tenths)
+    examiner.set_tilt(Degrees.units(tenths))
+  }
+
+  (lowest, highest) = (quiz.drill.truck.lowest_tilt, quiz.drill.truck.highest_tilt)
+
+  <form class="step" on.submit={examiner.shoot(@entry else return)}>
+    <div class="tilt-fields">
+      <label>
+        "Tilt (°)"
+        <input
+          type="number"
+          required
+          aria-describedby="tilt-note"
+          min={F64(lowest)}
+          max={F64(highest)}
+          step="0.1"
+          value={edit @entry}
+          on.input={examiner.set_tilt(@entry else return)}
+        />
+      </label>
+      <input
+        type="range"
+        aria-label="Tilt"
+        aria-valuetext="{examiner.tilt}°"
+        min={lowest.units}
+        max={highest.units}
+        value={examiner.tilt.units}
+        on.input={slide(value)}
+      />
+    </div>
+    <small id="tilt-note" class="muted">
+      "From {lowest}° to {highest}°, in tenths. A shot uses {seconds_in_a_shot} s of water."
+    </small>
+    <div class="row">
+      <button class="primary"><Icon name={icons.droplets}/>"Shoot"</button>
+    </div>
+  </form>
+}
+
+view Finished(quiz: Quiz) {
+  <div class="step">
+    <strong id="points" tabindex="-1" autofocus>
+      {quiz.question().points().with_noun("point", "points")}
+    </strong>
+    if quiz.seconds_left < seconds_in_a_shot {
+      <p>"There's too little water for another shot, so this question is the last."</p>
+    }
+    <div class="row">
+      <button class="primary" on.click={examiner.go_on()}>
+        if quiz.is_last() { "See the score" } else { "Next question" }
+      </button>
+    </div>
+  </div>
+}
+
+view Tries(question: Question) {
+  <div class="tries">
+    <h3>"Tries used: {question.tries.size} of {most_tries}"</h3>
+    <ol id="tries" aria-live="polite">
+      for i, made in question.tries key i {
+        <li class.won={made.is_won()}>
+          <span class="muted">"{wording.attempt(made)}: "</span><b>{wording.upshot(made)}</b>
+        </li>
+      }
+    </ol>
   </div>
 }

@@ -2,7 +2,9 @@
 import icons { Icon }
 import ../answers { Answer }
 import ../drill
+import ../examiner
 import ../nozzle
+import ../on_show
 import ../rules/aiming { Branch }
 import ../rules/attack { seconds_to_put_out }
 import ../rules/parking
@@ -12,18 +14,16 @@ pub view Verdict() {
   <div
     class="verdict"
     class.refused={answers.offered.is_empty()}
-    class.leftward={drill.current.layout.facing() < 0}
+    class.leftward={on_show.scene.layout.facing() < 0}
     role="status"
   >
     <Icon name={if answers.offered.is_empty() { icons.ban } else { icons.circle_check }}/>
     <strong id="verdict">{wording.verdict(answers.offered)}</strong>
-    <span id="aiming">{wording.landing_point(drill.current.layout)}</span>
+    <span id="aiming">{wording.landing_point(on_show.scene.layout)}</span>
   </div>
 }
 
 pub view Readouts() {
-  live truck = drill.current.truck
-
   <div class="readouts">
     for answer in answers.arcs { <ArcReadout answer={answer}/> }
     <section id="reach">
@@ -37,13 +37,20 @@ pub view Readouts() {
       }
     </section>
     <ParkingReadout/>
-    <section id="water">
-      <h2>"Water available"</h2>
-      <strong>"{answers.water_seconds} s"</strong>
-      <p>"From {@truck.tank.with_commas()} L at {@truck.flow.with_commas()} L/min."</p>
-      <AttackReport/>
-    </section>
+    // A test shows the water that it has left, and a full tank's would be at odds with that.
+    if not examiner.is_running { <WaterReadout/> }
   </div>
+}
+
+view WaterReadout() {
+  live truck = on_show.scene.truck
+
+  <section id="water">
+    <h2>"Water available"</h2>
+    <strong>"{answers.water_seconds} s"</strong>
+    <p>"From {@truck.tank.with_commas()} L at {@truck.flow.with_commas()} L/min."</p>
+    <AttackReport/>
+  </section>
 }
 
 view ArcReadout(answer: Answer) {
@@ -55,10 +62,10 @@ view ArcReadout(answer: Answer) {
     <h2>{answer.branch.label}</h2>
     <div class="headline">
       <strong>{wording.headline(answer.outcome)}</strong>
-      if answer.outcome is :offered(_) { <SprayButton branch={answer.branch}/> }
+      if answer.outcome is :offered(_) and not examiner.is_running { <SprayButton branch={answer.branch}/> }
     </div>
-    <p>{wording.explanation(answer.outcome, drill.current.truck)}</p>
-    if answer.band is some(band) and drill.current.weather.gust > 0 {
+    <p>{wording.explanation(answer.outcome, on_show.scene.truck)}</p>
+    if answer.band is some(band) and on_show.scene.weather.gust > 0 {
       <p>{wording.gust_spread(band)}</p>
     }
     if answer.band?.strike is some(strike) { <p class="warning">{wording.warning(strike)}</p> }
@@ -81,7 +88,7 @@ view SprayButton(branch: Branch) {
 view AttackReport() {
   if nozzle.shown is some(shown) {
     <p id="attack" class="notable">
-      {wording.attack_report(shown, drill.current.truck, nozzle.open_on is not none)}
+      {wording.attack_report(shown, on_show.scene.truck, nozzle.open_on is not none)}
     </p>
   } else {
     <p>"The practice fire goes out after {seconds_to_put_out} s of direct hits."</p>
@@ -89,7 +96,7 @@ view AttackReport() {
 }
 
 view ParkingReadout() {
-  layout = drill.current.layout
+  layout = on_show.scene.layout
 
   <section id="parking">
     <h2>"Parking, from the landing point"</h2>
@@ -97,7 +104,7 @@ view ParkingReadout() {
       <p class="notable">{sentence}</p>
     }
     if parking.nearest_workable(answers.spots, layout.truck_at) is some(mark) {
-      if mark != layout.truck_at {
+      if mark != layout.truck_at and not examiner.is_running {
         <button class="small" on.click={drill.change(it => it.layout.truck_at = mark)}>
           "Drive {(mark - layout.truck_at).abs()} m to a workable spot"
         </button>

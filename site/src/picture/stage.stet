@@ -10,7 +10,7 @@ import ./frame
 import ./markings { Legend, ParkingLanes, ReachTape }
 import ./pieces { Crosshair, FirePan, FireTruck, Structure }
 import ./scenery { Scenery }
-import ./streams { Stream, Water }
+import ./streams { ShotTrace, Stream, Water }
 
 pub view Stage() {
   <figure>
@@ -29,7 +29,7 @@ view Ground() {
   live layout = on_show.scene.layout
   live arc = answers.arcs.filter_map(answer => answer.outcome.arc()).first()
   live is_unreachable = on_show.has_answers and @arc is none
-  live tilt = if on_show.has_answers { nozzle.arc?.tilt else @arc?.tilt else 0 } else { 0 }
+  live tilt = if on_show.has_answers { nozzle.arc?.tilt else @arc?.tilt else 0 } else { examiner.tilt }
   live middle = (F64(drill.settled.layout.truck_at) + F64(drill.settled.layout.aim.x)) * 5.0
 
   // Where the picture is wider than the screen, this brings the stream into view.
@@ -69,6 +69,9 @@ view Ground() {
         <g class.faded={nozzle.stream is not none}>
           for answer in answers.arcs { <Stream answer={answer}/> }
         </g>
+      }
+      for i, made in examiner.current?.question().tries else [] key i {
+        if made is :shot(shot) { <ShotTrace shot={shot} number={i + 1}/> }
       }
       if nozzle.stream is some(path) { <Water path={path}/> }
       <Movable piece={:truck} label="Truck">

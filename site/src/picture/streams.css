@@ -10,6 +10,11 @@ polyline { fill: none; stroke-linecap: round; stroke-linejoin: round; }
 .trace { stroke: var(--ink); stroke-opacity: 0.55; stroke-width: 2; stroke-dasharray: 1 6; }
 .impact { stroke: var(--refusal); stroke-width: 3.5; stroke-linecap: round; }
 
+.shot { color: light-dark(#b5530c, #ffb454); pointer-events: none; }
+.shot polyline { stroke: currentColor; stroke-width: 3; stroke-dasharray: 8 6; }
+.shot circle { fill: currentColor; }
+.shot text { fill: var(--paper); font-size: 13px; font-weight: 700; text-anchor: middle; }
+
 @keyframes run { to { stroke-dashoffset: -24; } }
 
 .jet { stroke: #38b6f5; stroke-width: 7; }
@@ -21,5 +26,5 @@ polyline { fill: none; stroke-linecap: round; stroke-linejoin: round; }
 @keyframes splash { to { transform: translateY(-38px); opacity: 0; } }
 
 @media (max-width: 60rem) {
-  .tilt > * { scale: 1.35; }
+  .tilt > *, .shot g > * { scale: 1.35; }
 }

@@ -3,6 +3,7 @@ import ../answers { Answer }
 import ../rules/aiming { Arc, Branch }
 import ../rules/geometry { Point }
 import ../rules/paths { end_of }
+import ../rules/shots { Shot }
 import ./frame
 
 pub view Stream(answer: Answer) {
@@ -48,6 +49,19 @@ view Blocked(path: List<Point>) {
     class="impact"
     d="M{frame.units(end.x) - 6.0} {frame.units(-end.y) - 6.0}l12 12m0-12l-12 12"
   />
+}
+
+// A trainee's shot, with the number of its try a little before where it stopped.
+pub view ShotTrace(shot: Shot, number: Int) {
+  place = shot.trace[shot.trace.size * 3 / 4]
+
+  <g class="shot" aria-hidden="true">
+    <polyline points={frame.points(shot.trace)}/>
+    <g transform="translate({frame.units(place.x)} {max(frame.units(-place.y), frame.top + 14.0)})">
+      <circle r="10"/>
+      <text y="4.5">"{number}"</text>
+    </g>
+  </g>
 }
 
 // The water itself, while the nozzle is open.
