@@ -68,3 +68,32 @@ test "a truck that faces left has its winds reckoned from its own side" {
   tab.click("Next question")
   expect question(tab)[1] == "22 kt tailwind (11.3 m/s)"
 }
+
+fn score(tab: BrowserTab) -> List<Text> { tab.texts(css("#score h2, #score hgroup p")) }
+
+fn score_rows(tab: BrowserTab) -> List<Text> {
+  tab.texts(css("#score tbody td")).chunks(4).map(cells => cells.join(" | "))
+}
+
+test "the test is over once there's too little water for a shot" {
+  var scene = lesson(:headwind)
+  scene.truck.tank = 1399
+  tab = start_on(scene)
+  expect question(tab)[3] == "29 s of water left" and tab.is_visible("Shoot")
+  for tilt in ["10", "12"] { shoot(tab, tilt) }
+  expect text_of(tab, "points") == "0 points" and not tab.is_visible("Shoot")
+  expect tab.is_visible("There's too little water for another shot, so this question is the last.")
+
+  tab.click("See the score")
+  expect score(tab) == ["0 out of 15", "9 s of water left"]
+  expect score_rows(tab) == [
+    "1 | 10 kt headwind (5.1 m/s) | 2 | 0",
+    "2 | 18 kt headwind (9.3 m/s) | 0 | 0",
+    "3 | 2 kt headwind (1.0 m/s) | 0 | 0",
+    "4 | 26 kt headwind (13.4 m/s) | 0 | 0",
+    "5 | 6 kt tailwind (3.1 m/s) | 0 | 0",
+  ]
+
+  tab.click("Leave the test")
+  expect readout(tab, "water")[0] == "29 s" and text_of(tab, "verdict") == "Both arcs reach"
+}

@@ -56,10 +56,12 @@ view Page() {
       </hgroup>
       if not examiner.is_running { <Toolbar/> }
     </header>
-    <div class="scene">
-      if on_show.has_answers { <Verdict/> }
-      <Stage/>
-    </div>
+    if examiner.current?.phase != :scored {
+      <div class="scene">
+        if on_show.has_answers { <Verdict/> }
+        <Stage/>
+      </div>
+    }
     if examiner.current is some(quiz) {
       <TestCard quiz={quiz}/>
     } else {

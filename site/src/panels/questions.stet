@@ -5,6 +5,7 @@ import ../examiner
 import ../rules/quiz { Question, Quiz, hindrance, most_tries, seconds_in_a_shot }
 import ../rules/units { Degrees }
 import ../wording
+import ./score { Score }
 
 // This stands under the picture, where a longer sentence can't push that down during a drag.
 pub view TestStarter() {
@@ -31,9 +32,13 @@ pub view TestCard(quiz: Quiz) {
   }
 
   <section class="card test" aria-label="The test">
-    <Facts quiz={quiz} key={quiz.at}/>
-    if quiz.phase == :aiming { <Aiming quiz={quiz}/> } else { <Finished quiz={quiz}/> }
-    <Tries question={quiz.question()}/>
+    if quiz.phase == :scored {
+      <Score quiz={quiz}/>
+    } else {
+      <Facts quiz={quiz} key={quiz.at}/>
+      if quiz.phase == :aiming { <Aiming quiz={quiz}/> } else { <Finished quiz={quiz}/> }
+      <Tries question={quiz.question()}/>
+    }
     <button class="ghost leave" on.click={leave()}>
       <Icon name={icons.log_out}/>"Leave the test"
     </button>

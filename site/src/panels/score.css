@@ -1,0 +1,2 @@
+#score { flex: 1 1 20rem; min-width: 0; max-width: 44rem; }
+h2 { font-size: 1.75rem; }

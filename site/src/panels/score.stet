@@ -1,0 +1,39 @@
+// The table that ends a test.
+import fields
+import extra/data_table { column }
+import ../rules/quiz { Quiz, most_tries }
+import ../wording
+
+pub data Entry { number: Int, wind: Text, tries: Int, points: Int }
+
+pub Entry is fields.Fields
+
+fn entries(quiz: Quiz) -> List<Entry> {
+  List.filled_by(quiz.questions.size, index => {
+    question = quiz.questions[index]
+    Entry {
+      number: index + 1,
+      wind: wording.wind(question.tailwind),
+      tries: question.tries.size,
+      points: question.points(),
+    }
+  })
+}
+
+pub view Score(quiz: Quiz) {
+  live columns = [
+    column("number", "Question", sortable: false),
+    column("wind", "Wind", sortable: false),
+    column("tries", "Tries", sortable: false),
+    column("points", "Points", sortable: false),
+  ]
+  live table = data_table.table(entries(quiz), it => "{it.number}", @columns, is_paged: false)
+
+  <div id="score" class="stack">
+    <hgroup>
+      <h2 tabindex="-1" autofocus>"{quiz.total()} out of {quiz.questions.size * most_tries}"</h2>
+      <p>"{quiz.seconds_left} s of water left"</p>
+    </hgroup>
+    <data_table.Table table={@table} label="Points for each question"/>
+  </div>
+}
