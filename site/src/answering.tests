@@ -1,6 +1,9 @@
 // Answering a test's questions. The figures are the ticket's.
 import test_tabs { BrowserTab, css, open_tab }
-import ./reading { open_on, question, readout, shoot, text_of, upshots }
+import ./reading {
+  drag, open_on, place_of, point_at, pull, question, readout, shoot, text_of, upshots,
+}
+import ./rules/obstacles { Obstacle }
 import ./rules/samples { lesson, sample }
 import ./rules/scene { Scene }
 
@@ -96,4 +99,103 @@ test "the test is over once there's too little water for a shot" {
 
   tab.click("Leave the test")
   expect readout(tab, "water")[0] == "29 s" and text_of(tab, "verdict") == "Both arcs reach"
+}
+
+const call = "Can't reach from here"
+
+test "shots, calls and parking add up to the total" {
+  set_time_limit(120s)
+  tab = start_on(lesson(:headwind))
+  for tilt in ["0", "12", "18"] { shoot(tab, tilt) }
+  tab.click("Next question")
+  shoot(tab, "30")
+  tab.click(call)
+  expect upshots(tab) == ["2.6 m short.", "Right. Now park where an arc reaches."]
+  drag(tab, (10.0, 2.0), (20.0, 2.0))
+  expect tab.is_visible("The truck is at the 25 m mark.") and not tab.is_visible("Shoot")
+  expect tab.count(css(".stream, .lanes, .reach, .verdict, .readouts")) == 0
+  tab.click("Park here")
+  expect text_of(tab, "points") == "2 points" and place_of(tab, "Truck") == "25"
+  expect text_of(tab, "verdict") == "Both arcs reach"
+  expect text_of(tab, "aiming") == "Aiming at the fire, 35.0 m away"
+
+  tab.click("Next question")
+  expect question(tab)[1] == "2 kt headwind (1.0 m/s)" and place_of(tab, "Truck") == "15"
+  tab.click(call)
+  expect upshots(tab) == ["Wrong: an arc does reach."] and text_of(tab, "points") == "0 points"
+  expect tab.texts(css(".tilt")) == ["13.2°", "61.7°"]
+
+  tab.click("Next question")
+  tab.click(call)
+  tab.press_in("Truck", "shift+right")
+  tab.click("Park here")
+  expect upshots(tab) == ["Right, but no arc reaches from where you parked."]
+  expect text_of(tab, "verdict") == "Unreachable from here"
+  expect tab.count(css(".workable")) > 0 and tab.count(css("#parking button")) == 0
+
+  tab.click("Next question")
+  for tilt in ["13", "11"] { shoot(tab, tilt) }
+  expect upshots(tab) == ["3.5 m long.", "Hit."]
+  tab.click("See the score")
+  expect score(tab) == ["5 out of 15", "68 s of water left"]
+  expect score_rows(tab) == [
+    "1 | 10 kt headwind (5.1 m/s) | 3 | 1",
+    "2 | 18 kt headwind (9.3 m/s) | 2 | 2",
+    "3 | 2 kt headwind (1.0 m/s) | 1 | 0",
+    "4 | 26 kt headwind (13.4 m/s) | 1 | 0",
+    "5 | 6 kt tailwind (3.1 m/s) | 2 | 2",
+  ]
+}
+
+test "where the point is just out of reach, a shot and the call both score 3" {
+  set_time_limit(120s)
+  tab = start_on(lesson(:lob))
+  for _ in 0..3 {
+    for tilt in ["0", "1", "2"] { shoot(tab, tilt) }
+    tab.click("Next question")
+  }
+
+  expect question(tab)[..2] == ["Question 4 of 5", "16 kt headwind (8.2 m/s)"]
+  if each(true, false) {
+    shoot(tab, "30")
+    expect upshots(tab) == ["Hit."] and text_of(tab, "verdict") == "Unreachable from here"
+  } else {
+    tab.click(call)
+    for _ in 0..4 { tab.press_in("Truck", "right") }
+    tab.click("Park here")
+    expect place_of(tab, "Truck") == "20"
+  }
+
+  expect text_of(tab, "points") == "3 points"
+}
+
+test "with nowhere to park, each call scores 3 at once" {
+  set_time_limit(120s)
+  tab = start_on(sample(15, obstacles: [Obstacle { kind: :container, at: 60 }]))
+  for number in 1..=5 {
+    tab.click(call)
+    expect text_of(tab, "points") == "3 points"
+    tab.click(if number < 5 { "Next question" } else { "See the score" })
+  }
+
+  expect score(tab) == ["15 out of 15", "128 s of water left"]
+}
+
+test "a drag of the truck can be called off, and ends when it's parked" {
+  tab = start_on(lesson(:upwind))
+  tab.click(call)
+  pull(tab, (7.0, 2.0), (17.0, 2.0))
+  expect place_of(tab, "Truck") == "22"
+  tab.press("escape")
+  tab.pointer_up()
+  expect place_of(tab, "Truck") == "12" and tab.count(css(".movable")) == 1
+
+  pull(tab, (7.0, 2.0), (17.0, 2.0))
+  tab.press_in("Park here", "enter")
+  point_at(tab, 25.0, 2.0)
+  tab.pointer_up()
+  expect place_of(tab, "Truck") == "22"
+  for label in ["Next question", call] { tab.click(label) }
+  point_at(tab, 30.0, 2.0)
+  expect place_of(tab, "Truck") == "12"
 }

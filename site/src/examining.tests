@@ -1,6 +1,6 @@
 // What a test hides, and how it leaves the drill alone.
 import test_tabs { BrowserTab, css, open_tab, wait }
-import ./reading { drag, open_on, place_of, point_at, pull, question, text_of }
+import ./reading { drag, open_on, place_of, point_at, pull, question, shoot, text_of }
 import ./rules/flight { Model }
 import ./rules/parking { parked_at }
 import ./rules/samples { lesson }
@@ -94,8 +94,14 @@ test "a test ends a spray, holds every piece still, and gives back the steps to 
     expect tab.stored(:local, "drill") == saved
   }
 
+  shoot(tab, "18")
+  for label in ["Next question", "Can't reach from here"] { tab.click(label) }
+  for key in ["shift+right", "shift+right", "ctrl+z"] { tab.press_in("Truck", key) }
+  expect place_of(tab, "Truck") == "25" and tab.stored(:local, "drill") == saved
+
   tab.click("Leave the test")
-  expect tab.count(css(".jet, #attack")) == 0 and tab.is_enabled("Redo")
+  expect place_of(tab, "Truck") == "15" and text_of(tab, "wind") == "10 kt headwind (5.1 m/s)"
+  expect tab.count(css(".jet, #attack, .shot")) == 0 and tab.is_enabled("Redo")
   tab.click("Undo")
   expect text_of(tab, "gusts") == "± 4 kt" and tab.is_disabled("Undo")
 }
@@ -109,6 +115,16 @@ test "a test that starts in the middle of a drag calls it off" {
   point_at(tab, 22.0, 2.0)
   tab.pointer_up()
   expect place_of(tab, "Truck") == "15" and tab.is_disabled("Undo")
+}
+
+test "a drag of the question's truck doesn't go on to move the drill's" {
+  tab = open_on(lesson(:upwind))
+  for label in ["Test me", "Can't reach from here"] { tab.click(label) }
+  pull(tab, (7.0, 2.0), (17.0, 2.0))
+  tab.press_in("Leave the test", "enter")
+  point_at(tab, 22.0, 2.0)
+  tab.pointer_up()
+  expect place_of(tab, "Truck") == "12" and tab.is_disabled("Undo")
 }
 
 test "a reload or a change in another tab ends a test, but a test in another tab doesn't" {

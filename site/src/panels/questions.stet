@@ -36,7 +36,11 @@ pub view TestCard(quiz: Quiz) {
       <Score quiz={quiz}/>
     } else {
       <Facts quiz={quiz} key={quiz.at}/>
-      if quiz.phase == :aiming { <Aiming quiz={quiz}/> } else { <Finished quiz={quiz}/> }
+      match quiz.phase {
+        :aiming => <Aiming quiz={quiz}/>
+        :parking => <Parking quiz={quiz}/>
+        else => <Finished quiz={quiz}/>
+      }
       <Tries question={quiz.question()}/>
     }
     <button class="ghost leave" on.click={leave()}>
@@ -95,8 +99,25 @@ view Aiming(quiz: Quiz) {
     </small>
     <div class="row">
       <button class="primary"><Icon name={icons.droplets}/>"Shoot"</button>
+      <button type="button" on.click={examiner.call()}>
+        <Icon name={icons.ban}/>"Can't reach from here"
+      </button>
     </div>
   </form>
+}
+
+view Parking(quiz: Quiz) {
+  <div class="step">
+    <p><b>"The truck is at the {quiz.truck_at} m mark."</b></p>
+    <small class="muted">
+      "Drag it, or use the arrow keys, with Shift for 5 m. You can only park once."
+    </small>
+    <div class="row">
+      <button class="primary" on.click={examiner.park()}>
+        <Icon name={icons.square_parking}/>"Park here"
+      </button>
+    </div>
+  </div>
 }
 
 view Finished(quiz: Quiz) {

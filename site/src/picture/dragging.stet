@@ -1,8 +1,10 @@
 // Picking up the pieces, by pointer or by keyboard.
 import page
 import ../drill
+import ../examiner
+import ../on_show
 import ../rules/geometry { Point }
-import ../rules/placing { Piece, position, put, snapped }
+import ../rules/placing { Piece, nearest_mark, position, put, snapped }
 import ./frame
 
 // A press that moves less than this many pixels is a click, and moves nothing.
@@ -18,18 +20,32 @@ data Press { pointer: Int, x: F64, y: F64 }
 var last_hold: Hold? = none
 
 // Any other change ends a drag, since it may have taken the piece away.
-live hold = if @last_hold?.revision == drill.revision { @last_hold } else { none }
+live revision = drill.revision + examiner.times_parked
+live hold = if @last_hold?.revision == @revision { @last_hold } else { none }
 live is_holding = @hold is not none
 
+// The truck's mark, leaving out a drag that's under way.
+pub live truck_at_rest = if @hold is some(held) and held.piece == :truck {
+  nearest_mark(held.start)
+} else {
+  on_show.scene.layout.truck_at
+}
+
+// In a test, only the truck moves, and only to be parked. That's the question's truck, and not the
+// drill's.
+fn can_move(piece: Piece) -> Bool {
+  not examiner.is_running or (piece == :truck and examiner.is_parking)
+}
+
 fn pick_up(piece: Piece, event: PointerEvent) {
-  if event.button != 0 or @is_holding or drill.is_locked { return }
+  if event.button != 0 or @is_holding or not can_move(piece) { return }
   ground = page.rect("#ground") else return
   press = Press { pointer: event.id, x: event.client_x - ground.x, y: event.client_y - ground.y }
   @last_hold = Hold {
     piece,
-    start: position(drill.current.layout, piece),
+    start: position(on_show.scene.layout, piece),
     press,
-    revision: drill.revision,
+    revision: @revision,
   }
 }
 
@@ -45,6 +61,7 @@ pub fn follow(event: PointerEvent) {
     y: held.start.y + frame.centimeters(up, event.width),
   }
 
+  if examiner.is_running { return examiner.move_truck(nearest_mark(point)) }
   drill.preview(it => {
     place = if held.piece == :aim { snapped(it.layout, point) } else { point }
     put(edit it.layout, held.piece, place)
@@ -58,12 +75,15 @@ pub fn put_down(event: PointerEvent) {
 }
 
 pub fn cancel() {
-  if @is_holding { drill.abandon() }
+  if @is_holding {
+    if examiner.is_running { examiner.move_truck(@truck_at_rest) } else { drill.abandon() }
+  }
+
   @last_hold = none
 }
 
 fn nudge(piece: Piece, event: KeyEvent) {
-  if event.alt or event.ctrl or event.meta or @is_holding { return }
+  if event.alt or event.ctrl or event.meta or @is_holding or not can_move(piece) { return }
   step = if event.shift { 500 } else { 100 }
   (across, up) = match event.key {
     "ArrowLeft" => (-step, 0)
@@ -78,24 +98,27 @@ fn nudge(piece: Piece, event: KeyEvent) {
   }
 
   event.prevent_default()
-  from = position(drill.current.layout, piece)
-  drill.change(it => put(edit it.layout, piece, Point { x: from.x + across, y: from.y + up }))
+  from = position(on_show.scene.layout, piece)
+  point = Point { x: from.x + across, y: from.y + up }
+  if examiner.is_running { return examiner.move_truck(nearest_mark(point)) }
+  drill.change(it => put(edit it.layout, piece, point))
 }
 
 // A browser may ignore `touch-action` inside an SVG, so this prevents the touch from scrolling.
 pub view Movable(piece: Piece, label: Str, children: view()) {
-  live is_movable = not drill.is_locked
+  live is_movable = can_move(piece)
 
   <g
     class.movable={@is_movable}
     class.held={@hold?.piece == piece}
     tabindex={if @is_movable { some(0) } else { none }}
+    autofocus={@is_movable and examiner.is_parking}
     role="slider"
     aria-label={label}
     aria-disabled={not @is_movable}
     aria-valuemin="0"
     aria-valuemax="120"
-    aria-valuenow={F64(position(drill.current.layout, piece).x) / 100.0}
+    aria-valuenow={F64(position(on_show.scene.layout, piece).x) / 100.0}
     on.pointerdown={pick_up(piece, event)}
     on.pointermove={}
     on.touchstart={if @is_movable { event.prevent_default() }}

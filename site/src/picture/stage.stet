@@ -30,7 +30,7 @@ view Ground() {
   live arc = answers.arcs.filter_map(answer => answer.outcome.arc()).first()
   live is_unreachable = on_show.has_answers and @arc is none
   live tilt = if on_show.has_answers { nozzle.arc?.tilt else @arc?.tilt else 0 } else { examiner.tilt }
-  live middle = (F64(drill.settled.layout.truck_at) + F64(drill.settled.layout.aim.x)) * 5.0
+  live middle = (F64(dragging.truck_at_rest) + F64(drill.settled.layout.aim.x)) * 5.0
 
   // Where the picture is wider than the screen, this brings the stream into view.
   task center_stream {

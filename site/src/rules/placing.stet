@@ -20,9 +20,11 @@ pub fn position(layout: Layout, piece: Piece) -> Point {
   }
 }
 
+pub fn nearest_mark(point: Point) -> Mark { ((point.x + 50) / 100).clamp(0, ground_length) }
+
 // Puts a piece as near to the point as it can go.
 pub fn put(edit layout: Layout, piece: Piece, point: Point) {
-  mark: Mark = ((point.x + 50) / 100).clamp(0, ground_length)
+  mark = nearest_mark(point)
   match piece {
     :truck => layout.truck_at = mark
     :aim => layout.aim = aim_at(point)
