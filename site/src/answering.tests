@@ -90,11 +90,11 @@ test "the test is over once there's too little water for a shot" {
   tab.click("See the score")
   expect score(tab) == ["0 out of 15", "9 s of water left"]
   expect score_rows(tab) == [
-    "1 | 10 kt headwind (5.1 m/s) | 2 | 0",
-    "2 | 18 kt headwind (9.3 m/s) | 0 | 0",
-    "3 | 2 kt headwind (1.0 m/s) | 0 | 0",
-    "4 | 26 kt headwind (13.4 m/s) | 0 | 0",
-    "5 | 6 kt tailwind (3.1 m/s) | 0 | 0",
+    "Question 1 | 10 kt headwind (5.1 m/s) | 2 | 0",
+    "Question 2 | 18 kt headwind (9.3 m/s) | 0 | 0",
+    "Question 3 | 2 kt headwind (1.0 m/s) | 0 | 0",
+    "Question 4 | 26 kt headwind (13.4 m/s) | 0 | 0",
+    "Question 5 | 6 kt tailwind (3.1 m/s) | 0 | 0",
   ]
 
   tab.click("Leave the test")
@@ -139,11 +139,11 @@ test "shots, calls and parking add up to the total" {
   tab.click("See the score")
   expect score(tab) == ["5 out of 15", "68 s of water left"]
   expect score_rows(tab) == [
-    "1 | 10 kt headwind (5.1 m/s) | 3 | 1",
-    "2 | 18 kt headwind (9.3 m/s) | 2 | 2",
-    "3 | 2 kt headwind (1.0 m/s) | 1 | 0",
-    "4 | 26 kt headwind (13.4 m/s) | 1 | 0",
-    "5 | 6 kt tailwind (3.1 m/s) | 2 | 2",
+    "Question 1 | 10 kt headwind (5.1 m/s) | 3 | 1",
+    "Question 2 | 18 kt headwind (9.3 m/s) | 2 | 2",
+    "Question 3 | 2 kt headwind (1.0 m/s) | 1 | 0",
+    "Question 4 | 26 kt headwind (13.4 m/s) | 1 | 0",
+    "Question 5 | 6 kt tailwind (3.1 m/s) | 2 | 2",
   ]
 }
 

@@ -4,7 +4,7 @@ import extra/data_table { column }
 import ../rules/quiz { Quiz, most_tries }
 import ../wording
 
-pub data Entry { number: Int, wind: Text, tries: Int, points: Int }
+pub data Entry { name: Text, wind: Text, tries: Int, points: Int }
 
 pub Entry is fields.Fields
 
@@ -12,7 +12,7 @@ fn entries(quiz: Quiz) -> List<Entry> {
   List.filled_by(quiz.questions.size, index => {
     question = quiz.questions[index]
     Entry {
-      number: index + 1,
+      name: "Question {index + 1}",
       wind: wording.wind(question.tailwind),
       tries: question.tries.size,
       points: question.points(),
@@ -22,12 +22,12 @@ fn entries(quiz: Quiz) -> List<Entry> {
 
 pub view Score(quiz: Quiz) {
   live columns = [
-    column("number", "Question", sortable: false),
-    column("wind", "Wind", sortable: false),
-    column("tries", "Tries", sortable: false),
-    column("points", "Points", sortable: false),
+    column("name", "Question", sortable: false, width: 120),
+    column("wind", "Wind", sortable: false, width: 260),
+    column("tries", "Tries", sortable: false, width: 80),
+    column("points", "Points", sortable: false, width: 80),
   ]
-  live table = data_table.table(entries(quiz), it => "{it.number}", @columns, is_paged: false)
+  live table = data_table.table(entries(quiz), it => it.name, @columns, is_paged: false)
 
   <div id="score" class="stack">
     <hgroup>
