@@ -1,5 +1,5 @@
 // Answering a test's questions. The figures are the ticket's.
-import test_tabs { BrowserTab, css, open_tab }
+import test_tabs { BrowserTab, css, open_blank_tab, open_tab, wait }
 import ./reading {
   drag, open_on, place_of, point_at, pull, question, readout, shoot, text_of, upshots,
 }
@@ -198,4 +198,82 @@ test "a drag of the truck can be called off, and ends when it's parked" {
   for label in ["Next question", call] { tab.click(label) }
   point_at(tab, 30.0, 2.0)
   expect place_of(tab, "Truck") == "12"
+}
+
+test "a double click or a held key takes one step" {
+  tab = start_on(lesson(:upwind))
+  tab.double_click("Shoot")
+  expect upshots(tab).size == 1
+  tab.focus("Tilt (°)")
+  tab.key_down("enter")
+  tab.key_repeat("enter")
+  tab.key_up("enter")
+  expect upshots(tab).size == 2
+
+  tab.click(call)
+  tab.double_click("Park here")
+  expect question(tab)[0] == "Question 1 of 5" and text_of(tab, "points") == "0 points"
+}
+
+fn press_all(tab: BrowserTab, keys: Str) {
+  for key in keys.words() { tab.press(key) }
+}
+
+test "the keyboard alone takes a test, and the focus follows each step" {
+  set_time_limit(120s)
+  tab = open_tab("/")
+  tab.press_in("Gusts", "tab")
+  tab.press("enter")
+  expect tab.is_focused(css("#question h2"))
+  press_all(tab, "tab 1 8 down down down enter")
+  expect tab.texts(css("#tries li")) == ["Shot at 17.7°: Hit."] and tab.is_focused(css("#points"))
+
+  press_all(tab, "tab enter")
+  expect question(tab)[0] == "Question 2 of 5" and tab.is_focused(css("#question h2"))
+  press_all(tab, "tab tab tab tab enter")
+  expect tab.is_focused("Truck")
+  press_all(tab, "shift+right shift+right tab enter")
+  expect text_of(tab, "points") == "3 points" and tab.is_focused(css("#points"))
+
+  for _ in 3..=5 { press_all(tab, "tab enter tab enter enter enter") }
+  press_all(tab, "tab enter")
+  expect score(tab)[0] == "6 out of 15" and tab.is_focused(css("#score h2"))
+  for _ in 0..3 {
+    if not tab.is_focused("Leave the test") { tab.press("tab") }
+  }
+
+  tab.press("enter")
+  expect tab.is_focused("Test me")
+}
+
+test "on a phone a test fits, each question starts in view, and a finger parks the truck" {
+  set_time_limit(120s)
+  tab = open_blank_tab()
+  tab.add_touch_screen()
+  tab.resize(390, 800)
+  tab.visit("/")
+  for label in ["Test me", call] { tab.tap(label) }
+  tab.scroll_by(css("#stage"), 400.0, 0.0)
+  for label in ["Next question", call] {
+    expect not tab.overflows_horizontally(css("html"))
+    tab.tap(label)
+    wait(1s)
+    crosshair = tab.bounding_box(css(".crosshair"))
+    expect 0.0 < crosshair.x < 390.0 - crosshair.width
+  }
+
+  tab.finger_down(css("#ground"), 100.0, -20.0)
+  tab.finger_move(css("#ground"), 300.0, -20.0)
+  tab.cancel_touch()
+  expect place_of(tab, "Truck") == "15"
+  tab.finger_down(css("#ground"), 100.0, -20.0)
+  tab.finger_move(css("#ground"), 200.0, -20.0)
+  tab.finger_up()
+  tab.tap("Park here")
+  expect text_of(tab, "points") == "3 points" and place_of(tab, "Truck") == "25"
+}
+
+test "random use of a test never breaks the page" {
+  set_time_limit(120s)
+  start_on(lesson(:upwind)).run_random_steps(40)
 }

@@ -31,7 +31,12 @@ pub view TestCard(quiz: Quiz) {
     Window.focus("test-me")
   }
 
-  <section class="card test" aria-label="The test">
+  // No step of a test can be taken back, so a key that's held down takes only one.
+  <section
+    class="card test"
+    aria-label="The test"
+    on.keydown.enter={if event.repeat { event.prevent_default() }}
+  >
     if quiz.phase == :scored {
       <Score quiz={quiz}/>
     } else {
@@ -43,10 +48,15 @@ pub view TestCard(quiz: Quiz) {
       }
       <Tries question={quiz.question()}/>
     }
-    <button class="ghost leave" on.click={leave()}>
+    <StepButton class="ghost leave" on.press={leave()}>
       <Icon name={icons.log_out}/>"Leave the test"
-    </button>
+    </StepButton>
   </section>
+}
+
+// The second half of a double click would land on the button that has taken the first one's place.
+view StepButton(children: view(), on.press, ...button) {
+  <button type="button" on.click={if event.click_count < 2 { on.press() }} ...>children()</button>
 }
 
 view Facts(quiz: Quiz) {
@@ -98,10 +108,12 @@ view Aiming(quiz: Quiz) {
       "From {lowest}° to {highest}°, in tenths. A shot uses {seconds_in_a_shot} s of water."
     </small>
     <div class="row">
-      <button class="primary"><Icon name={icons.droplets}/>"Shoot"</button>
-      <button type="button" on.click={examiner.call()}>
-        <Icon name={icons.ban}/>"Can't reach from here"
+      <button class="primary" on.click={if event.click_count > 1 { event.prevent_default() }}>
+        <Icon name={icons.droplets}/>"Shoot"
       </button>
+      <StepButton on.press={examiner.call()}>
+        <Icon name={icons.ban}/>"Can't reach from here"
+      </StepButton>
     </div>
   </form>
 }
@@ -113,9 +125,9 @@ view Parking(quiz: Quiz) {
       "Drag it, or use the arrow keys, with Shift for 5 m. You can only park once."
     </small>
     <div class="row">
-      <button class="primary" on.click={examiner.park()}>
+      <StepButton class="primary" on.press={examiner.park()}>
         <Icon name={icons.square_parking}/>"Park here"
-      </button>
+      </StepButton>
     </div>
   </div>
 }
@@ -129,9 +141,9 @@ view Finished(quiz: Quiz) {
       <p>"There's too little water for another shot, so this question is the last."</p>
     }
     <div class="row">
-      <button class="primary" on.click={examiner.go_on()}>
+      <StepButton class="primary" on.press={examiner.go_on()}>
         if quiz.is_last() { "See the score" } else { "Next question" }
-      </button>
+      </StepButton>
     </div>
   </div>
 }

@@ -31,10 +31,11 @@ view Ground() {
   live is_unreachable = on_show.has_answers and @arc is none
   live tilt = if on_show.has_answers { nozzle.arc?.tilt else @arc?.tilt else 0 } else { examiner.tilt }
   live middle = (F64(dragging.truck_at_rest) + F64(drill.settled.layout.aim.x)) * 5.0
+  live question = examiner.current?.at
 
   // Where the picture is wider than the screen, this brings the stream into view.
   task center_stream {
-    restart on @middle
+    restart on @middle, @question
 
     _ = await Window.next_frame()
     (some(window), some(picture)) = (page.rect("#stage"), page.rect("#ground")) else return
