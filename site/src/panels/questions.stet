@@ -56,7 +56,9 @@ pub view TestCard(quiz: Quiz) {
 
 // The second half of a double click would land on the button that has taken the first one's place.
 view StepButton(children: view(), on.press, ...button) {
-  <button type="button" on.click={if event.click_count < 2 { on.press() }} ...>children()</button>
+  <button type="button" on.click={if event.click_count < 2 { on.press() }} ...>
+    children()
+  </button>
 }
 
 view Facts(quiz: Quiz) {

@@ -62,7 +62,9 @@ view ArcReadout(answer: Answer) {
     <h2>{answer.branch.label}</h2>
     <div class="headline">
       <strong>{wording.headline(answer.outcome)}</strong>
-      if answer.outcome is :offered(_) and not examiner.is_running { <SprayButton branch={answer.branch}/> }
+      if answer.outcome is :offered(_) and not examiner.is_running {
+        <SprayButton branch={answer.branch}/>
+      }
     </div>
     <p>{wording.explanation(answer.outcome, on_show.scene.truck)}</p>
     if answer.band is some(band) and on_show.scene.weather.gust > 0 {

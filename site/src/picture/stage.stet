@@ -29,7 +29,12 @@ view Ground() {
   live layout = on_show.scene.layout
   live arc = answers.arcs.filter_map(answer => answer.outcome.arc()).first()
   live is_unreachable = on_show.has_answers and @arc is none
-  live tilt = if on_show.has_answers { nozzle.arc?.tilt else @arc?.tilt else 0 } else { examiner.tilt }
+  live tilt = if on_show.has_answers {
+    nozzle.arc?.tilt else @arc?.tilt else 0
+  } else {
+    examiner.tilt
+  }
+
   live middle = (F64(dragging.truck_at_rest) + F64(drill.settled.layout.aim.x)) * 5.0
   live question = examiner.current?.at
 

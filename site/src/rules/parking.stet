@@ -189,7 +189,7 @@ fn outward(ratings: [Rating], gap: Meters) -> List<Span> {
 }
 
 // Whether `is_workable` says just what a truck would find on that mark.
-spec fn is_borne_out(is_workable: Bool, scene: Scene, mark: Mark) -> Bool {
+pub spec fn is_borne_out(is_workable: Bool, scene: Scene, mark: Mark) -> Bool {
   parked = parked_at(scene, mark)
   if solve(parked, :low) returns low and solve(parked, :high) returns high {
     is_workable == (low is :offered(_) or high is :offered(_))
