@@ -48,6 +48,23 @@ test "questions that differ only in their answers look the same" {
   expect before.size == 3 and during.all(it => it == during[0])
 }
 
+test "until the truck is parked, no mark looks better or worse than another" {
+  set_time_limit(120s)
+  tab = open_on(lesson(:upwind))
+  for label in ["Test me", "Can't reach from here"] { tab.click(label) }
+  (_, counts, turn) = appearance(tab)
+
+  // These are a workable mark, and one on the fence.
+  for (from, to, mark) in [(7.0, 95.0, "100"), (105.0, 30.0, "25")] {
+    drag(tab, (from, 2.0), (to, 2.0))
+    expect place_of(tab, "Truck") == mark and tab.count(css(".crowded")) == 0
+    expect appearance(tab).1 == counts and appearance(tab).2 == turn
+  }
+
+  tab.click("Park here")
+  expect tab.count(css(".crowded")) == 1
+}
+
 test "a test can't start with too little water or no room, and the page says why" {
   var scene = lesson(:headwind)
   scene.truck.tank = 466

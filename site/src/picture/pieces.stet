@@ -5,12 +5,12 @@ import ../rules/scene { Aim, Scene, pan_radius }
 import ../rules/units { Degrees }
 import ./frame { at_mark }
 
-pub view FireTruck(scene: Scene, tilt: Degrees) {
+pub view FireTruck(scene: Scene, tilt: Degrees, is_crowded: Bool) {
   nozzle = -F64(scene.truck.nozzle_height) * 10.0
 
   <g
     class="truck"
-    class.crowded={not scene.layout.has_room_for_truck()}
+    class.crowded={is_crowded}
     transform="translate({at_mark(scene.layout.truck_at)} 0) scale({scene.layout.facing()} 1)"
   >
     <rect class="grip" x="-104" y="-56" width="108" height="76" rx="8"/>

@@ -29,6 +29,7 @@ view Ground() {
   live layout = on_show.scene.layout
   live arc = answers.arcs.filter_map(answer => answer.outcome.arc()).first()
   live is_unreachable = on_show.has_answers and @arc is none
+  live is_crowded = on_show.has_answers and not @layout.has_room_for_truck()
   live tilt = if on_show.has_answers {
     nozzle.arc?.tilt else @arc?.tilt else 0
   } else {
@@ -81,7 +82,7 @@ view Ground() {
       }
       if nozzle.stream is some(path) { <Water path={path}/> }
       <Movable piece={:truck} label="Truck">
-        <FireTruck scene={on_show.scene} tilt={@tilt}/>
+        <FireTruck scene={on_show.scene} tilt={@tilt} is_crowded={@is_crowded}/>
       </Movable>
       <Movable piece={:aim} label="Landing point">
         <Crosshair aim={@layout.aim} is_unreachable={@is_unreachable}/>
