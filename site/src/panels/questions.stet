@@ -48,17 +48,10 @@ pub view TestCard(quiz: Quiz) {
       }
       <Tries question={quiz.question()}/>
     }
-    <StepButton class="ghost leave" on.press={leave()}>
+    <button class="ghost leave" on.click={leave()}>
       <Icon name={icons.log_out}/>"Leave the test"
-    </StepButton>
+    </button>
   </section>
-}
-
-// The second half of a double click would land on the button that has taken the first one's place.
-view StepButton(children: view(), on.press, ...button) {
-  <button type="button" on.click={if event.click_count < 2 { on.press() }} ...>
-    children()
-  </button>
 }
 
 view Facts(quiz: Quiz) {
@@ -110,12 +103,13 @@ view Aiming(quiz: Quiz) {
       "From {lowest}° to {highest}°, in tenths. A shot uses {seconds_in_a_shot} s of water."
     </small>
     <div class="row">
+      // This button stays after a miss, so a double click would shoot twice.
       <button class="primary" on.click={if event.click_count > 1 { event.prevent_default() }}>
         <Icon name={icons.droplets}/>"Shoot"
       </button>
-      <StepButton on.press={examiner.call()}>
+      <button type="button" on.click={examiner.call()}>
         <Icon name={icons.ban}/>"Can't reach from here"
-      </StepButton>
+      </button>
     </div>
   </form>
 }
@@ -127,9 +121,9 @@ view Parking(quiz: Quiz) {
       "Drag it, or use the arrow keys, with Shift for 5 m. You can only park once."
     </small>
     <div class="row">
-      <StepButton class="primary" on.press={examiner.park()}>
+      <button class="primary" on.click={examiner.park()}>
         <Icon name={icons.square_parking}/>"Park here"
-      </StepButton>
+      </button>
     </div>
   </div>
 }
@@ -143,9 +137,9 @@ view Finished(quiz: Quiz) {
       <p>"There's too little water for another shot, so this question is the last."</p>
     }
     <div class="row">
-      <StepButton class="primary" on.press={examiner.go_on()}>
+      <button class="primary" on.click={examiner.go_on()}>
         if quiz.is_last() { "See the score" } else { "Next question" }
-      </StepButton>
+      </button>
     </div>
   </div>
 }
