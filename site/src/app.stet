@@ -5,6 +5,7 @@ import ./drill
 import ./examiner
 import ./on_show
 import ./panels/desk { Desk }
+import ./panels/holding { HeldLine }
 import ./panels/questions { TestCard, TestStarter }
 import ./panels/readouts { Readouts, Verdict }
 import ./panels/toolbar { Toolbar }
@@ -67,6 +68,7 @@ view Page() {
     } else {
       <div class="controls"><WeatherControls/><TestStarter/></div>
     }
+    <HeldLine/>
     if on_show.has_answers { <Readouts/> }
     if not examiner.is_running { <Desk/> }
     <Tooltips/>

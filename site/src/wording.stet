@@ -5,7 +5,7 @@ import ./rules/gusts { Band }
 import ./rules/parking { Rating, Span, distances }
 import ./rules/quiz { Hindrance, Try, seconds_in_a_shot }
 import ./rules/scene { Aim, Layout, Truck }
-import ./rules/shots { Effect }
+import ./rules/shots { Effect, Shot }
 import ./rules/strikes { Strike }
 import ./rules/units { Meters, meters_per_second_in_a_knot }
 
@@ -131,6 +131,8 @@ pub fn upshot(made: Try) -> Text {
     :parked(false) => "Right, but no arc reaches from where you parked."
   }
 }
+
+pub fn held_shot(shot: Shot) -> Text { "Held at {shot.tilt}°: {shot_effect(shot.effect)}" }
 
 fn shot_effect(effect: Effect) -> Text {
   match effect {

@@ -34,6 +34,14 @@ p.notable { margin-top: 0.25rem; color: inherit; font-size: 0.9375rem; font-weig
 .headline { display: flex; flex-wrap: wrap; align-items: center; justify-content: space-between; }
 .spray { background: var(--branch); color: var(--paper); }
 
+.actions {
+  display: grid;
+  flex: 1 0 100%;
+  grid-template-columns: repeat(auto-fit, minmax(4.25rem, 1fr));
+  gap: 0.375rem;
+  margin-bottom: 0.5rem;
+}
+
 /* A wide picture has room for the verdict in its sky. */
 @media (min-width: 60rem) {
   .verdict {
@@ -56,5 +64,4 @@ p.notable { margin-top: 0.25rem; color: inherit; font-size: 0.9375rem; font-weig
 
 @media (max-width: 33rem) {
   #water { grid-column: 1 / -1; }
-  .spray { width: 100%; margin-bottom: 0.5rem; }
 }

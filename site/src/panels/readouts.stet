@@ -9,6 +9,7 @@ import ../rules/aiming { Branch }
 import ../rules/attack { seconds_to_put_out }
 import ../rules/parking
 import ../wording
+import ./holding { HoldButton }
 
 pub view Verdict() {
   <div
@@ -62,8 +63,11 @@ view ArcReadout(answer: Answer) {
     <h2>{answer.branch.label}</h2>
     <div class="headline">
       <strong>{wording.headline(answer.outcome)}</strong>
-      if answer.outcome is :offered(_) and not examiner.is_running {
-        <SprayButton branch={answer.branch}/>
+      if answer.outcome is :offered(arc) and not examiner.is_running {
+        <div class="actions">
+          <SprayButton branch={answer.branch}/>
+          <HoldButton branch={answer.branch} tilt={arc.tilt}/>
+        </div>
       }
     </div>
     <p>{wording.explanation(answer.outcome, on_show.scene.truck)}</p>

@@ -1,15 +1,18 @@
 import icons { Icon }
 import ../drill
+import ../held
 import ../rules/lessons { Lesson }
 
 pub view Toolbar() {
+  fn pick(lesson: Lesson) {
+    held.let_go()
+    drill.change(it => lesson.set_up(edit it))
+  }
+
   <div class="row end">
     <div class="segmented lessons" role="group" aria-label="Lessons">
       for lesson in Lesson.all {
-        <button
-          aria-pressed={lesson.is_set_up(drill.current)}
-          on.click={drill.change(it => lesson.set_up(edit it))}
-        >
+        <button aria-pressed={lesson.is_set_up(drill.current)} on.click={pick(lesson)}>
           {lesson.title}
         </button>
       }

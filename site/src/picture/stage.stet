@@ -3,6 +3,7 @@ import page
 import ../answers
 import ../drill
 import ../examiner
+import ../held
 import ../nozzle
 import ../on_show
 import ./dragging { Movable }
@@ -10,7 +11,7 @@ import ./frame
 import ./markings { Legend, ParkingLanes, ReachTape }
 import ./pieces { Crosshair, FirePan, FireTruck, Structure }
 import ./scenery { Scenery }
-import ./streams { ShotTrace, Stream, Water }
+import ./streams { HeldStream, ShotTrace, Stream, Water }
 
 pub view Stage() {
   <figure>
@@ -81,6 +82,7 @@ view Ground() {
         if made is :shot(shot) { <ShotTrace shot={shot} number={i + 1}/> }
       }
       if nozzle.stream is some(path) { <Water path={path}/> }
+      if held.shot is some(shot) { <HeldStream path={shot.trace}/> }
       <Movable piece={:truck} label="Truck">
         <FireTruck scene={on_show.scene} tilt={@tilt} is_crowded={@is_crowded}/>
       </Movable>

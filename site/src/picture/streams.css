@@ -15,6 +15,10 @@ polyline { fill: none; stroke-linecap: round; stroke-linejoin: round; }
 .shot circle { fill: currentColor; }
 .shot text { fill: var(--paper); font-size: 13px; font-weight: 700; text-anchor: middle; }
 
+.held-stream { pointer-events: none; }
+.held-stream polyline { stroke: var(--ink); stroke-width: 3.5; stroke-dasharray: 13 9; }
+.held-stream circle { fill: var(--ink); stroke: var(--paper); stroke-width: 2; }
+
 @keyframes run { to { stroke-dashoffset: -24; } }
 
 .jet { stroke: #38b6f5; stroke-width: 7; }

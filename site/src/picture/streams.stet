@@ -64,6 +64,16 @@ pub view ShotTrace(shot: Shot, number: Int) {
   </g>
 }
 
+// The stream at a held tilt, with a dot where it stops.
+pub view HeldStream(path: List<Point>) {
+  end = end_of(path)
+
+  <g class="held-stream" aria-hidden="true">
+    <polyline points={frame.points(path)}/>
+    <circle cx={frame.units(end.x)} cy={frame.units(-end.y)} r="5.5"/>
+  </g>
+}
+
 // The water itself, while the nozzle is open.
 pub view Water(path: List<Point>) {
   end = end_of(path)

@@ -1,0 +1,23 @@
+// Holding a tilt, and the line that says how it does.
+import icons { Icon }
+import ../held
+import ../rules/aiming { Branch }
+import ../rules/units { Degrees }
+import ../wording
+
+pub view HoldButton(branch: Branch, tilt: Degrees) {
+  <button class="small" aria-label="Hold the {branch.name} arc" on.click={held.hold(tilt)}>
+    <Icon name={icons.pin}/>"Hold"
+  </button>
+}
+
+// This stands under the sliders, where a longer sentence can't move what's being dragged.
+pub view HeldLine() {
+  if held.shot is some(shot) {
+    <div class="holding">
+      <i class="key-held"></i>
+      <b id="held" role="status">{wording.held_shot(shot)}</b>
+      <button class="small" on.click={held.let_go()}><Icon name={icons.pin_off}/>"Let go"</button>
+    </div>
+  }
+}
