@@ -1,9 +1,13 @@
 // Holding a tilt. The figures are the ticket's.
 import test_tabs { BrowserTab, css, open_tab, wait }
-import ./reading { open_on, point_at, pull, readout, text_of }
-import ./rules/fine { Place, depth_in }
+import ./reading { drag, open_on, painted, point_at, pull, readout, shoot, text_of }
+import ./rules/fine { Place, cut_inside, depth_in, launch }
 import ./rules/obstacles { Obstacle }
 import ./rules/samples { lesson }
+import ./rules/scene { Scene }
+import ./rules/shots
+import ./rules/units { Degrees }
+import ./wording
 
 with test_tabs
 
@@ -106,4 +110,130 @@ test "holding and letting go use no water, save nothing and leave a spray runnin
   }
 
   expect text_of(tab, "attack") == "Spraying, with 124 s left."
+}
+
+// The line has to be that of a shot in this scene, and the stream has to start and stop where the
+// finer simulation's does.
+fn expect_true_of(tab: BrowserTab, scene: Scene, tilt: Degrees) {
+  expect line(tab) == wording.held_shot(shots.shoot(scene, tilt))
+  trace = cut_inside(launch(scene, F64(tilt)).trace(), scene.layout.obstacles, 0.0)
+  expect drawn(tab)[0].distance_to(trace[0]) <= 0.01
+  expect drawn_end(tab).distance_to(trace[trace.size - 1]) <= 0.1
+}
+
+fn enter(tab: BrowserTab, label: Str, text: Str) {
+  tab.type(label, text)
+  tab.press("enter")
+}
+
+test "a held stream stays true as the model, the truck and the pieces change, here or elsewhere" {
+  set_time_limit(120s)
+  var scene = lesson(:headwind)
+  tab = open_tab("/")
+  tab.click("Hold the high arc")
+  enter(tab, "Gusts", "15")
+  expect_true_of(tab, scene, 49.2)
+
+  enter(tab, "Nozzle speed", "45")
+  scene.model.speed = 45.0
+  expect_true_of(tab, scene, 49.2)
+
+  tab.click("Truck setup")
+  enter(tab, "Nozzle height (m)", "9")
+  scene.truck.nozzle_height = 9
+  expect_true_of(tab, scene, 49.2)
+
+  // This puts the truck on the container, and then past the crosshair, where it turns round.
+  for (from, mark) in [(10.0, 40), (35.0, 110)] {
+    drag(tab, (from, 2.0), (F64(mark - 5), 2.0))
+    scene.layout.truck_at = mark
+    expect_true_of(tab, scene, 49.2)
+  }
+
+  tab.press_in("Landing point", "shift+up")
+  scene.layout.aim.y = 5
+  expect_true_of(tab, scene, 49.2)
+
+  other = open_tab("/")
+  other.click("Get upwind")
+  wait(1s)
+  scene.weather = lesson(:upwind).weather
+  scene.layout = lesson(:upwind).layout
+  expect_true_of(tab, scene, 49.2)
+  expect_nothing_held(other)
+}
+
+test "a held stream follows a slider before it's let go, and goes back if that's interrupted" {
+  var scene = lesson(:headwind)
+  tab = open_tab("/")
+  tab.resize(390, 800)
+  tab.click("Hold the low arc")
+  tab.finger_down("Wind", 130.0, 8.0)
+  tab.finger_move("Wind", 300.0, 8.0)
+  scene.weather.wind = tab.value("Wind").to_int() else panic("a slider has a number")
+  expect scene.weather.wind > 0
+  expect_true_of(tab, scene, 17.7)
+  tab.cancel_touch()
+  expect line(tab) == "Held at 17.7°: Hit."
+}
+
+test "a held tilt outlasts the nozzle's limit, with a note, but isn't offered" {
+  tab = open_tab("/")
+  for label in ["Hold the high arc", "Truck setup"] { tab.click(label) }
+  expect text_of(tab, "held-limit") == ""
+  enter(tab, "Highest tilt (°)", "40")
+  expect line(tab) == "Held at 49.2°: Hit." and tab.texts(css(".tilt")) == ["17.7°"]
+  expect text_of(tab, "held-limit") == "That tilt is past the nozzle's limit of 40.0°."
+}
+
+fn answers_on(tab: BrowserTab) -> (List<Text>, List<List<Text>>, List<Text?>, Text?) {
+  (
+    tab.texts(css(".verdict, .tilt, .readouts, .refusal")),
+    [".lanes", ".lanes .branch-low", ".lanes .branch-high"].map(it => painted(tab, it)),
+    [".branch-low .arc", ".branch-high .arc"]
+      .filter(it => tab.count(css(it)) > 0)
+      .map(it => tab.attribute(css(it), "points")),
+    tab.stored(:local, "drill"),
+  )
+}
+
+// In the 15 kt headwind, the held stream hits where no arc is offered.
+test "the drill and its answers are the same with a tilt held as without" {
+  set_time_limit(120s)
+  (tab, plain) = (open_tab("/"), open_tab("/", browser: "plain"))
+  for it in [tab, plain] { it.click("Get upwind") }
+  for knots in [-14, -15, -22, 5] {
+    for it in [tab, plain] { set_wind(it, knots) }
+    if knots == -14 { tab.click("Hold the low arc") }
+    expect line(tab) != "" and answers_on(tab) == answers_on(plain)
+  }
+}
+
+test "a held tilt lasts through a test, but is on show only once a question is finished" {
+  set_time_limit(120s)
+  var scene = lesson(:headwind)
+  scene.truck.tank = 1399
+  tab = open_on(scene)
+  for label in ["Hold the low arc", "Test me"] { tab.click(label) }
+  expect_nothing_held(tab)
+  shoot(tab, "18")
+  expect line(tab) == "Held at 17.7°: Hit." and not tab.is_visible("Hold the low arc")
+
+  for label in ["Next question", "Can't reach from here"] {
+    tab.click(label)
+    expect_nothing_held(tab)
+  }
+
+  tab.press_in("Truck", "shift+right")
+  tab.click("Park here")
+  (scene.weather.wind, scene.layout.truck_at) = (-18, 20)
+  expect_true_of(tab, scene, 17.7)
+
+  tab.click("Next question")
+  shoot(tab, "0")
+  expect line(tab).ends_with(" m long.")
+  tab.click("See the score")
+  expect_nothing_held(tab)
+  tab.click("Leave the test")
+  expect_true_of(tab, lesson(:headwind), 17.7)
 }

@@ -7,7 +7,7 @@ import ./rules/quiz { Hindrance, Try, seconds_in_a_shot }
 import ./rules/scene { Aim, Layout, Truck }
 import ./rules/shots { Effect, Shot }
 import ./rules/strikes { Strike }
-import ./rules/units { Meters, meters_per_second_in_a_knot }
+import ./rules/units { Degrees, Meters, meters_per_second_in_a_knot }
 
 pub fn wind(tailwind: Int) -> Text {
   if tailwind == 0 { return "Still air" }
@@ -47,13 +47,14 @@ pub fn explanation(outcome: Outcome, truck: Truck) -> Text {
   match outcome {
     :offered(arc) => "Peaks at {((arc.path.map(point => point.y).max() else 0) + 50) / 100} m."
     :blocked(kind, _) => "The {kind.label} is in the way."
-    :past_limit(tilt) => {
-      limit = if tilt > 0 { truck.highest_tilt } else { truck.lowest_tilt }
-      "It needs {tilt}°, and the nozzle stops at {limit}°."
-    }
+    :past_limit(tilt) => "It needs {tilt}°, and the nozzle stops at {limit_toward(tilt, truck)}°."
     :out_of_range => "No such arc gets there in this wind."
     :no_room => "The truck is parked on the fire or an obstacle."
   }
+}
+
+fn limit_toward(tilt: Degrees, truck: Truck) -> Degrees {
+  if tilt > 0 { truck.highest_tilt } else { truck.lowest_tilt }
 }
 
 pub fn gust_spread(band: Band) -> Text {
@@ -133,6 +134,12 @@ pub fn upshot(made: Try) -> Text {
 }
 
 pub fn held_shot(shot: Shot) -> Text { "Held at {shot.tilt}°: {shot_effect(shot.effect)}" }
+
+// A held tilt outlasts a change to the nozzle's limits, which can leave it beyond them.
+pub fn beyond_limit(tilt: Degrees, truck: Truck) -> Text? {
+  if truck.lowest_tilt <= tilt <= truck.highest_tilt { return none }
+  "That tilt is past the nozzle's limit of {limit_toward(tilt, truck)}°."
+}
 
 fn shot_effect(effect: Effect) -> Text {
   match effect {

@@ -1,6 +1,7 @@
 // Holding a tilt, and the line that says how it does.
 import icons { Icon }
 import ../held
+import ../on_show
 import ../rules/aiming { Branch }
 import ../rules/units { Degrees }
 import ../wording
@@ -15,9 +16,14 @@ pub view HoldButton(branch: Branch, tilt: Degrees) {
 pub view HeldLine() {
   if held.shot is some(shot) {
     <div class="holding">
-      <i class="key-held"></i>
-      <b id="held" role="status">{wording.held_shot(shot)}</b>
-      <button class="small" on.click={held.let_go()}><Icon name={icons.pin_off}/>"Let go"</button>
+      <div class="line">
+        <i class="key-held"></i>
+        <b id="held" role="status">{wording.held_shot(shot)}</b>
+        <button class="small" on.click={held.let_go()}><Icon name={icons.pin_off}/>"Let go"</button>
+      </div>
+      if wording.beyond_limit(shot.tilt, on_show.scene.truck) is some(note) {
+        <span id="held-limit" class="warning">{note}</span>
+      }
     </div>
   }
 }

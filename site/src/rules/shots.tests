@@ -140,7 +140,15 @@ test "what's said of a shot is true in the fine simulation" (seed: u32, branch: 
     expect_true_shot(scene, tilt + off)
   }
 
-  // A test can't start with no room for the truck, whose nozzle may then be inside something.
-  scene = busy_scene(Int(seed))
-  if scene.layout.has_room_for_truck() { expect_true_shot(scene, Degrees(Int(seed) % 100 - 15)) }
+  // A held tilt is shot even with no room for the truck. The next test has a buried nozzle.
+  (scene, tilt) = (busy_scene(Int(seed)), Degrees(Int(seed) % 100 - 15))
+  nozzle = launch(scene, F64(tilt)).from
+  if scene.layout.obstacles.all(it => depth_in(it, nozzle) <= 0.0) { expect_true_shot(scene, tilt) }
+}
+
+test "water from a nozzle that's inside an obstacle stops there" {
+  scene = sample(each(28..=32), obstacles: [Obstacle { kind: :tower, at: 30 }])
+  shot = shoot(scene, each(-45.0, 17.7, 85.0))
+  expect shot.effect == :stopped(:tower)
+  expect squared_distance(shot.trace[0], end_of(shot.trace)) <= 2 * 2
 }
