@@ -1,7 +1,8 @@
 // Answering a test's questions. The figures are the ticket's.
 import test_tabs { BrowserTab, css, open_blank_tab, open_tab, wait }
 import ./reading {
-  drag, open_on, place_of, point_at, pull, question, readout, shoot, text_of, upshots,
+  drag, open_on, place_of, point_at, pull, question, readout, shoot, text_of, times_close_enough,
+  upshots,
 }
 import ./rules/obstacles { Obstacle }
 import ./rules/samples { lesson, sample }
@@ -28,6 +29,7 @@ test "two misses and a hit score 1, and then the traces and the answers are on s
   shoot(tab, "18")
   expect upshots(tab) == ["Stopped by the container.", "5.0 m short.", "Hit."]
   expect text_of(tab, "points") == "1 point" and question(tab)[3] == "98 s of water left"
+  expect times_close_enough(tab) == 0
   expect tab.count(css(".shot")) == 3 and tab.texts(css(".tilt")) == ["17.7°", "49.2°"]
   expect text_of(tab, "verdict") == "Both arcs reach" and readout(tab, "reach")[0] == "50.5 m"
   expect tab.count(css(".band")) == 2 and tab.count(css(".readouts button, #water, .movable")) == 0
@@ -131,6 +133,7 @@ test "shots, calls and parking add up to the total" {
   tab.click("Park here")
   expect upshots(tab) == ["Right, but no arc reaches from where you parked."]
   expect text_of(tab, "verdict") == "Unreachable from here"
+  expect times_close_enough(tab) == 0
   expect tab.count(css(".workable")) > 0 and tab.count(css("#parking button")) == 0
 
   tab.click("Next question")
@@ -159,6 +162,7 @@ test "where the point is just out of reach, a shot and the call both score 3" {
   if each(true, false) {
     shoot(tab, "30")
     expect upshots(tab) == ["Hit."] and text_of(tab, "verdict") == "Unreachable from here"
+    expect times_close_enough(tab) == 1
   } else {
     tab.click(call)
     for _ in 0..4 { tab.press_in("Truck", "right") }

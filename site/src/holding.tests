@@ -1,6 +1,8 @@
 // Holding a tilt. The figures are the ticket's.
 import test_tabs { BrowserTab, css, open_tab, wait }
-import ./reading { drag, open_on, painted, point_at, pull, readout, shoot, text_of }
+import ./reading {
+  drag, open_on, painted, point_at, pull, readout, shoot, text_of, times_close_enough,
+}
 import ./rules/fine { Place, cut_inside, depth_in, launch }
 import ./rules/obstacles { Obstacle }
 import ./rules/samples { lesson }
@@ -236,4 +238,33 @@ test "a held tilt lasts through a test, but is on show only once a question is f
   expect_nothing_held(tab)
   tab.click("Leave the test")
   expect_true_of(tab, lesson(:headwind), 17.7)
+}
+
+test "a held stream that hits an unreachable point is said to be close enough" {
+  set_time_limit(120s)
+  tab = open_on(lesson(:upwind))
+  set_wind(tab, -14)
+  tab.click("Hold the low arc")
+  expect line(tab) == "Held at 26.6°: Hit." and times_close_enough(tab) == 0
+  set_wind(tab, -15)
+  expect line(tab) == "Held at 26.6°: Hit." and text_of(tab, "verdict") == "Unreachable from here"
+  expect times_close_enough(tab) == 1
+  set_wind(tab, -22)
+  expect line(tab) == "Held at 26.6°: Stopped by the small fuselage."
+  expect times_close_enough(tab) == 0
+}
+
+test "a finished question says close enough once, whether or not a shot hit as well" {
+  set_time_limit(120s)
+  tab = open_on(lesson(:upwind))
+  set_wind(tab, -14)
+  tab.click("Hold the low arc")
+  set_wind(tab, -15)
+  tab.click("Test me")
+  for tilt in ["0", "1", each("2", "26.6")] {
+    expect times_close_enough(tab) == 0
+    shoot(tab, tilt)
+  }
+
+  expect line(tab) == "Held at 26.6°: Hit." and times_close_enough(tab) == 1
 }

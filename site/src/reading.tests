@@ -65,6 +65,12 @@ pub fn question(tab: BrowserTab) -> List<Text> { tab.texts(css("#question > *"))
 // What's said of each of the question's tries.
 pub fn upshots(tab: BrowserTab) -> List<Text> { tab.texts(css("#tries b")) }
 
+// How many times the page explains a hit on a point that no arc reaches.
+pub fn times_close_enough(tab: BrowserTab) -> Int {
+  sentence = "Close enough for a hit, though no arc reaches the exact point."
+  tab.screen().split_text(sentence).list().size - 1
+}
+
 pub fn shoot(tab: BrowserTab, tilt: Str) {
   tab.type("Tilt (°)", tilt)
   tab.click("Shoot")

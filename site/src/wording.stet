@@ -133,6 +133,8 @@ pub fn upshot(made: Try) -> Text {
   }
 }
 
+pub const close_enough = "Close enough for a hit, though no arc reaches the exact point."
+
 pub fn held_shot(shot: Shot) -> Text { "Held at {shot.tilt}°: {shot_effect(shot.effect)}" }
 
 // A held tilt outlasts a change to the nozzle's limits, which can leave it beyond them.

@@ -1,5 +1,7 @@
 // Holding a tilt, and the line that says how it does.
 import icons { Icon }
+import ../answers
+import ../examiner
 import ../held
 import ../on_show
 import ../rules/aiming { Branch }
@@ -14,6 +16,9 @@ pub view HoldButton(branch: Branch, tilt: Degrees) {
 
 // This stands under the sliders, where a longer sentence can't move what's being dragged.
 pub view HeldLine() {
+  // If a trainee's shot hit too, the test has already explained how that can be.
+  live is_explained = examiner.current?.question().has_hit() == true
+
   if held.shot is some(shot) {
     <div class="holding">
       <div class="line">
@@ -21,6 +26,9 @@ pub view HeldLine() {
         <b id="held" role="status">{wording.held_shot(shot)}</b>
         <button class="small" on.click={held.let_go()}><Icon name={icons.pin_off}/>"Let go"</button>
       </div>
+      if shot.effect == :hit and answers.offered.is_empty() and not @is_explained {
+        <span class="muted">{wording.close_enough}</span>
+      }
       if wording.beyond_limit(shot.tilt, on_show.scene.truck) is some(note) {
         <span id="held-limit" class="warning">{note}</span>
       }

@@ -1,5 +1,6 @@
 // Starting a test, and its questions.
 import icons { Icon }
+import ../answers
 import ../drill
 import ../examiner
 import ../rules/quiz { Question, Quiz, hindrance, most_tries, seconds_in_a_shot }
@@ -154,5 +155,9 @@ view Tries(question: Question) {
         </li>
       }
     </ol>
+    // A hit finishes the question, so this gives nothing away.
+    if question.has_hit() and answers.offered.is_empty() {
+      <p class="muted">{wording.close_enough}</p>
+    }
   </div>
 }

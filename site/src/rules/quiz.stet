@@ -31,6 +31,10 @@ pub data Question { tailwind: Wind, tries: List<Try> = [] }
 
 spec fn shots_in(question: Question) -> Int { question.tries.count(it => it is :shot(_)) }
 
+pub fn Question.has_hit(self) -> Bool {
+  @tries.any(it => it is :shot(shot) and shot.effect == :hit)
+}
+
 pub fn Question.points(self) -> Int {
   if @tries.last()?.is_won() == true { most_tries + 1 - @tries.size } else { 0 }
 }
