@@ -1,5 +1,5 @@
 // Holding a tilt. The figures are the ticket's.
-import test_tabs { BrowserTab, css, open_tab, wait }
+import test_tabs { BrowserTab, css, open_blank_tab, open_tab, wait }
 import ./reading {
   drag, open_on, painted, point_at, pull, readout, shoot, text_of, times_close_enough,
 }
@@ -267,4 +267,54 @@ test "a finished question says close enough once, whether or not a shot hit as w
   }
 
   expect line(tab) == "Held at 26.6°: Hit." and times_close_enough(tab) == 1
+}
+
+test "the keyboard alone holds and lets go, and keeps its place" {
+  tab = open_tab("/")
+  tab.press_in("Spray the low arc", "tab")
+  tab.press("enter")
+  expect line(tab) == "Held at 17.7°: Hit." and tab.is_focused("Hold the low arc")
+  for key in ["shift+tab", "shift+tab", "space"] { tab.press(key) }
+  expect_nothing_held(tab)
+  tab.press("tab")
+  expect tab.is_focused("Spray the low arc")
+}
+
+test "at 1280 by 800, the picture, the wind slider and the line fit, and holding moves neither" {
+  set_time_limit(120s)
+  tab = open_on(lesson(:upwind))
+  tab.resize(1280, 800)
+  set_wind(tab, -14)
+  before = (tab.bounding_box(css("#ground")), tab.bounding_box("Wind"))
+  tab.click("Hold the low arc")
+  for knots in [-14, -15, -22] {
+    set_wind(tab, knots)
+    expect (tab.bounding_box(css("#ground")), tab.bounding_box("Wind")) == before
+    for box in [before.0, before.1, tab.bounding_box(css(".holding"))] {
+      expect box.y >= 0.0 and box.y + box.height <= 800.0
+    }
+  }
+}
+
+test "on a phone a finger holds and lets go, and the longest line fits" {
+  set_time_limit(120s)
+  tab = open_blank_tab()
+  tab.add_touch_screen()
+  tab.resize(each(320, 390), 800)
+  tab.visit("/")
+  tab.tap("Get upwind")
+  set_wind(tab, -14)
+  tab.tap("Hold the low arc")
+  set_wind(tab, -22)
+  expect line(tab) == "Held at 26.6°: Stopped by the small fuselage."
+  expect not tab.overflows_horizontally(css("html"))
+  tab.tap("Let go")
+  expect_nothing_held(tab)
+}
+
+test "random use with a tilt held never breaks the page" {
+  set_time_limit(120s)
+  tab = open_tab("/")
+  tab.click("Hold the high arc")
+  tab.run_random_steps(40)
 }

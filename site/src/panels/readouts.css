@@ -32,7 +32,7 @@ p:not(.warning) { color: var(--muted-foreground); }
 p.notable { margin-top: 0.25rem; color: inherit; font-size: 0.9375rem; font-weight: 600; }
 #parking button { height: auto; margin-top: 0.5rem; padding-block: 0.25rem; white-space: normal; }
 .headline { display: flex; flex-wrap: wrap; align-items: center; justify-content: space-between; }
-.spray { background: var(--branch); color: var(--paper); }
+.spray { gap: 0.25rem; background: var(--branch); color: var(--paper); }
 
 .actions {
   display: grid;
