@@ -277,6 +277,21 @@ test "on a phone a test fits, each question starts in view, and a finger parks t
   expect text_of(tab, "points") == "3 points" and place_of(tab, "Truck") == "25"
 }
 
+test "on a phone the score keeps each speed on one line" {
+  set_time_limit(120s)
+  var scene = lesson(:headwind)
+  scene.truck.tank = 467
+  tab = start_on(scene)
+  tab.resize(390, 800)
+  for label in ["Shoot", "See the score"] { tab.click(label) }
+  expect tab.texts(css("#score .speed"))
+    == ["(5.1 m/s)", "(9.3 m/s)", "(1.0 m/s)", "(13.4 m/s)", "(3.1 m/s)"]
+
+  // A line is about 20 pixels high.
+  expect tab.bounding_boxes(css("#score .speed")).all(box => box.height < 25.0)
+  expect not tab.overflows_horizontally(css("html"))
+}
+
 test "random use of a test never breaks the page" {
   set_time_limit(120s)
   start_on(lesson(:upwind)).run_random_steps(40)

@@ -34,6 +34,20 @@ pub view Score(quiz: Quiz) {
       <h2 tabindex="-1" autofocus>"{quiz.total()} out of {quiz.questions.size * most_tries}"</h2>
       <p>"{quiz.seconds_left} s of water left"</p>
     </hgroup>
-    <data_table.Table table={@table} label="Points for each question"/>
+    <data_table.Table table={@table} label="Points for each question">
+      view cell(entry, field) {
+        if field == "wind" { <WindCell wind={entry.wind}/> } else { {@table.cell_text(entry, field)} }
+      }
+    </data_table.Table>
   </div>
+}
+
+// On a phone this may wrap before the speed in brackets, but not within it.
+view WindCell(wind: Str) {
+  (knots, speed) = wind.cut('(')
+
+  <span>
+    {knots}
+    if speed is some(rest) { <span class="speed">"({rest}"</span> }
+  </span>
 }
