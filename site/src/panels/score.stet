@@ -36,7 +36,11 @@ pub view Score(quiz: Quiz) {
     </hgroup>
     <data_table.Table table={@table} label="Points for each question">
       view cell(entry, field) {
-        if field == "wind" { <WindCell wind={entry.wind}/> } else { {@table.cell_text(entry, field)} }
+        if field == "wind" {
+          <WindCell wind={entry.wind}/>
+        } else {
+          {@table.cell_text(entry, field)}
+        }
       }
     </data_table.Table>
   </div>

@@ -1,7 +1,7 @@
 // A trainee's shot: where its water goes in the steady wind, and what's said of it.
 import ./aiming { Branch, solve }
 import ./geometry { Point, squared_distance }
-import ./obstacles { Kind, clears, first_hit, runs_into }
+import ./obstacles { Kind, clears, first_hit, runs_into, stops_on }
 import ./paths { end_of, up_to }
 import ./scene { Scene }
 import ./units { Degrees, Meters }
@@ -17,6 +17,17 @@ pub type Effect = hit | stopped(Kind) | short(Meters) | long(Meters) | missed(Me
 pub data Shot { tilt: Degrees, trace: List<Point>, effect: Effect }
 
 pub fn shoot(scene: Scene, tilt: Degrees) -> Shot {
+  // The trace is the steady stream, up to the first step that takes it into an obstacle.
+  spec stream = scene.stream(tilt)
+  spec last = result.trace.size - 1
+  claim if clears(stream, scene.layout.obstacles) {
+    result.trace == stream
+  } else {
+    result.trace[..last] == stream[..last] and any obstacle in scene.layout.obstacles {
+      stops_on(obstacle, last, stream, scene.layout.obstacles)
+    }
+  }
+
   Shot { tilt, trace: scene.stream_until_stopped(tilt), effect: effect_of(scene, tilt) }
 }
 
