@@ -1,12 +1,20 @@
 // Helpers for the page tests.
 import json
-import test_tabs { BrowserTab, css, open_tab }
+import test_tabs { BrowserTab, css, open_blank_tab, open_tab }
 import ./rules/scene { Scene }
 
 pub fn open_on(scene: Scene) -> BrowserTab {
   tab = open_tab("/")
   tab.store(:local, "drill", "\{\"scene\":{json.encode(scene)},\"throws\":[]\}")
   tab.reload()
+  tab
+}
+
+pub fn open_on_phone(width: Int, height: Int, browser: Str = "tab") -> BrowserTab {
+  tab = open_blank_tab(browser: browser)
+  tab.add_touch_screen()
+  tab.resize(width, height)
+  tab.visit("/")
   tab
 }
 

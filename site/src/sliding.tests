@@ -1,0 +1,38 @@
+// What sets a slider, and what leaves it alone.
+import test_tabs { BrowserTab }
+import ./reading { open_on_phone, readout, text_of }
+
+with test_tabs
+
+// Puts a finger on the slider, that share of the way along, and returns how many pixels that is.
+fn touch(tab: BrowserTab, slider: Str, share: F64) -> F64 {
+  x = tab.bounding_box(slider).width * share
+  tab.finger_down(slider, x, 8.0)
+  x
+}
+
+fn expect_first_drill(tab: BrowserTab) {
+  expect ["speed", "drag", "wind", "gusts"].map(id => text_of(tab, id))
+    == ["34.0 m/s", "1.30% a meter", "10 kt headwind (5.1 m/s)", "± 4 kt"]
+  expect readout(tab, "reach")[0] == "50.5 m" and tab.is_disabled("Undo")
+}
+
+test "a swipe up from a slider scrolls the page and changes nothing, but a tap sets it" {
+  set_time_limit(120s)
+  tab = open_on_phone(390, 844)
+  for slider in ["Wind", "Gusts", "Nozzle speed", "Drag"] {
+    x = touch(tab, slider, 0.8)
+    top = tab.bounding_box(slider).y
+    tab.finger_move(slider, x, 8.0 - 150.0)
+    tab.finger_up()
+    expect tab.bounding_box(slider).y < top
+    expect_first_drill(tab)
+  }
+
+  tab.reload()
+  expect_first_drill(tab)
+  _ = touch(tab, "Wind", 0.8)
+  tab.finger_up()
+  tab.reload()
+  expect text_of(tab, "wind") == "25 kt tailwind (12.9 m/s)"
+}
