@@ -1,5 +1,5 @@
 // What sets a slider, and what leaves it alone.
-import test_tabs { BrowserTab }
+import test_tabs { BrowserTab, css }
 import ./reading { open_on_phone, readout, text_of }
 
 with test_tabs
@@ -35,4 +35,39 @@ test "a swipe up from a slider scrolls the page and changes nothing, but a tap s
   tab.finger_up()
   tab.reload()
   expect text_of(tab, "wind") == "25 kt tailwind (12.9 m/s)"
+}
+
+const drill_sliders: List<Text> = ["Wind", "Gusts", "Nozzle speed", "Drag"]
+
+// All that the page shows and has saved, and where its sliders' thumbs are.
+fn appearance(tab: BrowserTab, sliders: [Text]) -> (Text, Text?, List<Text>) {
+  expect tab.count(css("input[type=range]")) == sliders.size
+  (tab.screen(), tab.stored(:local, "drill"), sliders.map(slider => tab.value(slider)))
+}
+
+test "wherever a scroll starts and whichever way it goes, the page is left as it was" {
+  set_time_limit(120s)
+  tab = open_on_phone(390, 844)
+  is_testing = each(false, true)
+  sliders: List<Text> = if is_testing { ["Tilt"] } else { drill_sliders }
+  if is_testing {
+    tab.tap("Test me")
+    tab.type("Tilt (°)", "12.5")
+  }
+
+  for slider in sliders {
+    before = appearance(tab, sliders)
+    for (share, across, down) in [(0.9, 0.0, -150.0), (0.1, 60.0, 120.0), (0.6, -50.0, -60.0)] {
+      x = touch(tab, slider, share)
+      tab.finger_move(slider, x + across, 8.0 + down)
+      tab.finger_up()
+      expect appearance(tab, sliders) == before
+    }
+
+    // The slider still works afterward.
+    x = touch(tab, slider, 0.5)
+    tab.finger_move(slider, x * 1.6, 8.0)
+    tab.finger_up()
+    expect appearance(tab, sliders) != before
+  }
 }
