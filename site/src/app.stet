@@ -42,8 +42,7 @@ task report_lost_drill {
 }
 
 view Page() {
-  // A slider whose touch is interrupted gets no change event, so its preview would stay on show.
-  <main on.keydown={press(event)} on.touchcancel={drill.abandon()}>
+  <main on.keydown={press(event)}>
     <header class="row">
       <hgroup>
         <h1>"Water Stream Reach"</h1>

@@ -4,6 +4,7 @@ import ../rules/fitting { best_fit, is_strained, typical_error }
 import ../rules/flight { highest_drag, highest_speed, lowest_drag, lowest_speed }
 import ../rules/lessons { sample_throws }
 import ./fit_chart { FitChart }
+import ./slider { Slider }
 import ./throws { ThrowForm, ThrowTable }
 
 pub view Calibration() {
@@ -33,28 +34,28 @@ view ModelSliders() {
   <div class="controls">
     <label class="slider">
       <span>"Nozzle speed" <b id="speed">"{@model.speed.to_fixed(1)} m/s"</b></span>
-      <input
-        type="range"
+      <Slider
         aria-label="Nozzle speed"
         min={lowest_speed}
         max={highest_speed}
         step="0.1"
-        value={@model.speed}
-        on.input={drill.preview(it => it.model.speed = value)}
-        on.change={drill.settle()}
+        setting={@model.speed}
+        on.slide={drill.preview(it => it.model.speed = value)}
+        on.settle={drill.settle()}
+        on.cancel={drill.abandon()}
       />
     </label>
     <label class="slider">
       <span>"Drag" <b id="drag">"{(@model.drag * 100.0).to_fixed(2)}% a meter"</b></span>
-      <input
-        type="range"
+      <Slider
         aria-label="Drag"
         min={lowest_drag}
         max={highest_drag}
         step="0.0001"
-        value={@model.drag}
-        on.input={drill.preview(it => it.model.drag = value)}
-        on.change={drill.settle()}
+        setting={@model.drag}
+        on.slide={drill.preview(it => it.model.drag = value)}
+        on.settle={drill.settle()}
+        on.cancel={drill.abandon()}
       />
     </label>
   </div>

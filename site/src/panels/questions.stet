@@ -7,6 +7,7 @@ import ../rules/quiz { Question, Quiz, hindrance, most_tries, seconds_in_a_shot 
 import ../rules/units { Degrees }
 import ../wording
 import ./score { Score }
+import ./slider { Slider, whole }
 
 // This stands under the picture, where a longer sentence can't push that down during a drag.
 pub view TestStarter() {
@@ -90,14 +91,14 @@ view Aiming(quiz: Quiz) {
           on.input={examiner.set_tilt(@entry else return)}
         />
       </label>
-      <input
-        type="range"
+      <Slider
         aria-label="Tilt"
         aria-valuetext="{examiner.tilt}°"
         min={lowest.units}
         max={highest.units}
-        value={examiner.tilt.units}
-        on.input={slide(value)}
+        setting={F64(examiner.tilt.units)}
+        on.slide={slide(whole(value))}
+        on.cancel={slide(whole(value))}
       />
     </div>
     <small id="tilt-note" class="muted">

@@ -1,5 +1,6 @@
 import ../drill
 import ../wording
+import ./slider { Slider, whole }
 
 pub view WeatherControls() {
   live weather = drill.current.weather
@@ -7,27 +8,27 @@ pub view WeatherControls() {
 
   <label class="slider">
     <span>"Wind" <b id="wind">{@wind}</b></span>
-    <input
-      type="range"
+    <Slider
       aria-label="Wind"
       aria-valuetext={@wind}
       min="-40"
       max="40"
-      value={@weather.wind}
-      on.input={drill.preview(it => it.weather.wind = value)}
-      on.change={drill.settle()}
+      setting={F64(@weather.wind)}
+      on.slide={drill.preview(it => it.weather.wind = whole(value))}
+      on.settle={drill.settle()}
+      on.cancel={drill.abandon()}
     />
   </label>
   <label class="slider">
     <span>"Gusts" <b id="gusts">"± {@weather.gust} kt"</b></span>
-    <input
-      type="range"
+    <Slider
       aria-label="Gusts"
       min="0"
       max="15"
-      value={@weather.gust}
-      on.input={drill.preview(it => it.weather.gust = value)}
-      on.change={drill.settle()}
+      setting={F64(@weather.gust)}
+      on.slide={drill.preview(it => it.weather.gust = whole(value))}
+      on.settle={drill.settle()}
+      on.cancel={drill.abandon()}
     />
   </label>
 }
