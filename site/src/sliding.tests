@@ -1,6 +1,6 @@
 // What sets a slider, and what leaves it alone.
-import test_tabs { BrowserTab, css }
-import ./reading { open_on_phone, readout, text_of }
+import test_tabs { BrowserTab, css, open_tab }
+import ./reading { open_on_phone, question, readout, text_of }
 
 with test_tabs
 
@@ -70,4 +70,42 @@ test "wherever a scroll starts and whichever way it goes, the page is left as it
     tab.finger_up()
     expect appearance(tab, sliders) != before
   }
+}
+
+fn point_along(tab: BrowserTab, slider: Str, share: F64) {
+  tab.point_at(slider, tab.bounding_box(slider).width * share, 8.0)
+}
+
+test "a slide that ends where it began sets the wind, though Ctrl+Z came in the middle of it" {
+  tab = open_tab("/")
+  point_along(tab, "Wind", 0.38)
+  tab.pointer_down()
+  point_along(tab, "Wind", 0.5)
+  tab.pointer_up()
+
+  tab.pointer_down()
+  point_along(tab, "Wind", 0.6)
+  expect text_of(tab, "wind") == "8 kt tailwind (4.1 m/s)"
+  tab.press("ctrl+z")
+  point_along(tab, "Wind", 0.5)
+  tab.pointer_up()
+  expect text_of(tab, "wind") == "Still air"
+  tab.click("Test me")
+  expect question(tab)[..2] == ["Question 1 of 5", "Still air"]
+  tab.reload()
+  expect text_of(tab, "wind") == "Still air"
+}
+
+test "a slide is saved after an interrupted touch and a lesson" {
+  tab = open_on_phone(390, 844)
+  x = touch(tab, "Wind", 0.38)
+  tab.finger_move("Wind", x + 100.0, 8.0)
+  tab.cancel_touch()
+  tab.tap("Over the fuselage")
+  _ = touch(tab, "Wind", 0.5)
+  tab.finger_move("Wind", x, 8.0)
+  tab.finger_up()
+  expect text_of(tab, "wind") == "10 kt headwind (5.1 m/s)"
+  tab.reload()
+  expect text_of(tab, "wind") == "10 kt headwind (5.1 m/s)"
 }
