@@ -1,5 +1,5 @@
 // What sets a slider, and what leaves it alone.
-import test_tabs { BrowserTab, css, open_tab }
+import test_tabs { BrowserTab, css, open_tab, wait }
 import ./reading { open_on_phone, question, readout, text_of }
 
 with test_tabs
@@ -108,4 +108,69 @@ test "a slide is saved after an interrupted touch and a lesson" {
   expect text_of(tab, "wind") == "10 kt headwind (5.1 m/s)"
   tab.reload()
   expect text_of(tab, "wind") == "10 kt headwind (5.1 m/s)"
+}
+
+// What can happen to the drill while a slider is held.
+type Meddling = nothing | undo | redo | other_tab
+
+fn meddle(meddling: Meddling, tab: BrowserTab, other: BrowserTab) {
+  match meddling {
+    :nothing => {}
+    :undo => tab.press("ctrl+z")
+    :redo => tab.press("ctrl+shift+z")
+    :other_tab => other.press_in("Gusts", "end")
+  }
+
+  wait(0.1s)
+}
+
+// The other tab shows only what has been saved.
+fn expect_gusts_saved(tab: BrowserTab, other: BrowserTab, knots: Int) {
+  wait(0.1s)
+  for it in [tab, other] {
+    expect (it.value("Gusts"), text_of(it, "gusts")) == ("{knots}", "± {knots} kt")
+  }
+}
+
+test "whatever happens during a slide, the value that it's let go at is shown and saved" {
+  set_time_limit(120s)
+  (meddling, by_finger) = (each(Meddling.all), each(false, true))
+  (tab, other) = (open_tab("/"), open_tab("/"))
+  width = tab.bounding_box("Gusts").width
+
+  // It's let go where it was meddled with, where it began, and where Undo would have put it.
+  for last in [10, 5, 4] {
+    // This starts at 5 kt, with 4 kt to undo to and 6 kt to redo to.
+    for knots in [4, 5, 6] { tab.type("Gusts", "{knots}") }
+    tab.press("ctrl+z")
+    [start, middle, end] = [5, 10, last].map(it => width * F64(it) / 15.0) else panic("has three")
+    if by_finger {
+      tab.finger_down("Gusts", start, 8.0)
+      tab.finger_move("Gusts", middle, 8.0)
+      meddle(meddling, tab, other)
+      if end != middle { tab.finger_move("Gusts", end, 8.0) }
+      tab.finger_up()
+    } else {
+      tab.point_at("Gusts", start, 8.0)
+      tab.pointer_down()
+      tab.point_at("Gusts", middle, 8.0)
+      meddle(meddling, tab, other)
+      if end != middle { tab.point_at("Gusts", end, 100.0) }
+      tab.pointer_up()
+    }
+
+    expect_gusts_saved(tab, other, last)
+    tab.press_in("Gusts", "right")
+    expect_gusts_saved(tab, other, last + 1)
+  }
+}
+
+test "a slider that's taken off the page while it's held leaves nothing unsaved on show" {
+  tab = open_tab("/")
+  _ = touch(tab, "Nozzle speed", 0.8)
+  expect readout(tab, "reach")[0] != "50.5 m"
+  tab.press_in("Truck setup", "enter")
+  tab.finger_up()
+  tab.click("Fit the model")
+  expect_first_drill(tab)
 }
