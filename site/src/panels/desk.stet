@@ -1,5 +1,6 @@
 // Where an instructor sets things up.
 import widgets/tabs
+import ../drill
 import ./calibration { Calibration }
 import ./ground { ObstacleEditor }
 import ./truck { TruckEditor }
@@ -13,6 +14,12 @@ table Topic | title: Str {
 // This is kept outside the view, which goes during a test.
 var topic = Topic.model
 
+// A slider that goes while it's held is never let go, so its preview would stay on show.
+fn open(chosen: Topic) {
+  @topic = chosen
+  drill.abandon()
+}
+
 pub view Desk() {
   <section class="card stack" aria-label="For the instructor">
     <tabs.Tabs
@@ -20,7 +27,7 @@ pub view Desk() {
       aria-label="Settings"
       items={Topic.all}
       selected={@topic}
-      on.select={@topic = value}
+      on.select={open(value)}
     >
       view label(tab) { {tab.title} }
     </tabs.Tabs>

@@ -1,25 +1,43 @@
-// A slider that a scroll leaves alone. The browser moves its thumb as soon as a finger lands on it,
-// and only afterward finds out that the finger is scrolling.
+// A slider that a scroll leaves alone, and that counts wherever it's let go. The browser's own
+// change event gives neither: it comes after a scroll, and not if a slide ends where it began.
 
 // `on.slide` hears each move. A slide then ends with `on.settle`, or else with `on.cancel`, which
 // is given the value from before it.
 pub view Slider(setting: F64, on.slide: F64, on.settle, on.cancel: F64, ...input) {
+  // This is only set while a pointer is down. A key's move is a whole slide.
   var before: F64? = none
+  var slid_to: F64? = none
   var times_canceled = 0
+  live thumb_at = @slid_to else setting
 
-  fn cancel() {
-    @times_canceled += 1
-    on.cancel(@before else return)
+  fn slide(value: F64) {
+    @slid_to = value
+    if @before is none { let_go() } else { on.slide(value) }
   }
 
-  // A new key puts the thumb back, and cuts off the change event that ends a scroll.
+  // The last move is told again, since Undo or another tab may have overruled it.
+  fn let_go() {
+    @before = none
+    on.slide(@slid_to.take() else return)
+    on.settle()
+  }
+
+  // The thumb moves as soon as a finger lands, before the browser knows that it's scrolling.
+  fn cancel() {
+    @slid_to = none
+    @times_canceled += 1
+    on.cancel(@before.take() else return)
+  }
+
+  // A new key puts the thumb back, and cuts off the rest of that touch's events.
   <input
     key={@times_canceled}
     type="range"
-    value={setting}
-    on.pointerdown={@before = setting}
-    on.input={on.slide(value)}
-    on.change={on.settle()}
+    value={@thumb_at}
+    on.pointerdown={@before = @before else setting}
+    on.input={slide(value)}
+    on.pointerup={let_go()}
+    on.change={let_go()}
     on.pointercancel={cancel()}
     ...
   />
