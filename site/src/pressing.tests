@@ -17,7 +17,8 @@ fn press_once(tab: BrowserTab, pointer: Pointer, target: Str) {
   if pointer == :finger { tab.tap(target) } else { tab.click(target) }
 }
 
-// The second half lands on the same part of the screen, whatever has come there.
+// The second half lands on the same part of the screen, whatever has come there. A finger slips
+// a little.
 fn press_twice(tab: BrowserTab, pointer: Pointer, target: Str) {
   if pointer == :mouse { return tab.double_click(target) }
   tab.hover(target)
@@ -27,6 +28,7 @@ fn press_twice(tab: BrowserTab, pointer: Pointer, target: Str) {
   (x, y) = (box.x + box.width / 2.0 - page.x, box.y + box.height / 2.0 - page.y)
   if y >= page.height { return }
   tab.finger_down(css("html"), x, y)
+  tab.finger_move(css("html"), x + 6.0, y)
   tab.finger_up()
 }
 
@@ -66,5 +68,33 @@ test "a double press on Leave the test leaves the drill as it was" {
     expect question(tab).is_empty() and text_of(tab, "wind") == "10 kt headwind (5.1 m/s)"
     expect text_of(tab, "gusts") == "± 4 kt" and tab.is_disabled("Undo")
     tab.reload()
+  }
+}
+
+// Each of these takes itself away, becomes something else or moves what's around it.
+const tour: List<Text> = [
+  "Spray the low arc", "Stop the low arc", "Hold the low arc", "Let go", "Remove throw 2",
+  "Obstacles", "Remove obstacle 1", "Fit the model", "Get upwind", css("#parking button"),
+  "Into the wind", "Test me", "Shoot", "Can't reach from here", "Next question",
+  "Can't reach from here", "Park here", "Leave the test",
+]
+
+test "on any screen, a double press does just what a single one does" {
+  set_time_limit(120s)
+  (pointer, width, height) = each(
+    (Pointer.finger, 430, 932),
+    (Pointer.finger, 667, 375),
+    (Pointer.mouse, 720, 900),
+    (Pointer.mouse, 1440, 900),
+  )
+
+  (tab, plain) = (open_for(pointer, width, height), open_for(pointer, width, height, "plain"))
+  for it in [tab, plain] { it.set_frame_rate(2) }
+  for label in tour {
+    press_twice(tab, pointer, label)
+    press_once(plain, pointer, label)
+    wait(1s)
+    expect tab.screen() == plain.screen()
+    expect tab.stored(:local, "drill") == plain.stored(:local, "drill")
   }
 }
