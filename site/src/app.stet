@@ -1,3 +1,4 @@
+import browser
 import widgets/shortcuts { Command }
 import widgets/toasts
 import widgets/tooltips { Tooltips }
@@ -12,6 +13,7 @@ import ./panels/toolbar { Toolbar }
 import ./panels/weather { WeatherControls }
 import ./picture/dragging
 import ./picture/stage { Stage }
+import ./presses
 
 type Shortcut = undo | redo
 
@@ -42,7 +44,7 @@ task report_lost_drill {
 }
 
 view Page() {
-  <main on.keydown={press(event)}>
+  <main on.mount={presses.guard(element)} on.keydown={press(event)}>
     <header class="row">
       <hgroup>
         <h1>"Water Stream Reach"</h1>

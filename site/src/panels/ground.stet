@@ -27,6 +27,7 @@ pub view ObstacleEditor() {
         <button
           class="ghost small"
           aria-label="Remove obstacle {i + 1}"
+          data-one-press=""
           on.click={drill.change(it => { _ = it.layout.obstacles.remove(i) })}
         >
           "Remove"

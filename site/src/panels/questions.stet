@@ -106,9 +106,7 @@ view Aiming(quiz: Quiz) {
     </small>
     <div class="row">
       // This button stays after a miss, so a double click would shoot twice.
-      <button class="primary" on.click={if event.click_count > 1 { event.prevent_default() }}>
-        <Icon name={icons.droplets}/>"Shoot"
-      </button>
+      <button class="primary" data-one-press=""><Icon name={icons.droplets}/>"Shoot"</button>
       <button type="button" on.click={examiner.call()}>
         <Icon name={icons.ban}/>"Can't reach from here"
       </button>

@@ -85,6 +85,7 @@ view SprayButton(branch: Branch) {
   <button
     class="small spray"
     aria-label="{@verb} the {branch.name} arc"
+    data-one-press=""
     on.click={if @is_open { nozzle.close() } else { nozzle.open(branch) }}
   >
     <Icon name={if @is_open { icons.square } else { icons.droplets }}/>{@verb}

@@ -57,6 +57,7 @@ pub view ThrowTable() {
         <button
           class="ghost icon small"
           aria-label="Remove throw {row.number}"
+          data-one-press=""
           on.click={drill.remove_throw(row.number - 1)}
         >
           <Icon name={icons.x}/>
