@@ -1,9 +1,10 @@
 // What the page says of water that goes on past a landing point above the ground.
 import test_tabs { BrowserTab, css, open_tab }
-import ./reading { open_on, painted, readout }
+import ./reading { open_on, painted, readout, shoot, text_of, upshots }
+import ./rules/flight { Model }
 import ./rules/obstacles { Obstacle }
 import ./rules/samples { sample }
-import ./rules/scene { Aim }
+import ./rules/scene { Aim, Scene }
 
 with test_tabs
 
@@ -80,4 +81,30 @@ test "in stronger gusts, the band on the skin reaches the ground on both sides o
       corners => corners.split(' ').list().filter_map(it => it.strip_suffix(",0")?.to_float())
     )
   expect grounded.min()?.round() == 591.0 and grounded.max()?.round() == 744.0
+}
+
+fn near_fence(aim: Aim) -> Scene {
+  var scene = sample(15, obstacles: [Obstacle { kind: :fence, at: 60 }])
+  (scene.layout.fire_at, scene.layout.aim) = (100, aim)
+  scene
+}
+
+test "an arc whose water grazes a fence before the landing point is blocked, and is no hit" {
+  var scene = near_fence(Aim { x: 61.7, y: 5.9 })
+  (scene.model, scene.weather.wind) = (Model { speed: 45.0, drag: 0.008 }, 10)
+  scene.layout.truck_at = 26
+  tab = open_on(scene)
+  expect readout(tab, "arc-low") == ["Blocked", "The blast fence is in the way."]
+  expect text_of(tab, "verdict") == "Unreachable from here" and painted(tab, ".lanes")[26] == ""
+  tab.click("Test me")
+  shoot(tab, "9")
+  expect upshots(tab) == ["Stopped by the blast fence."]
+}
+
+test "a graze blocks an arc even if the fence is its target, but a fence behind the point doesn't" {
+  tab = open_on(near_fence(Aim { x: 60.5, y: 5.9 }))
+  expect readout(tab, "arc-low") == ["Blocked", "The blast fence is in the way."]
+  expect text_of(tab, "verdict") == "Only the high arc reaches"
+  expect tab.texts(css(".tilt")) == ["62.1°"]
+  expect open_on(near_fence(Aim { x: 59.5, y: 3 })).texts(css(".tilt")) == ["16.4°", "63.8°"]
 }
