@@ -5,7 +5,7 @@ import ./geometry { Point, Shape, squared_distance }
 import ./obstacles { Kind, Obstacle, clears, first_hit, runs_into, until_stopped }
 import ./paths { Ray, covers, end_of, up_to }
 import ./scene { Scene }
-import ./touching { a_missed_obstacle_is_untouched, holds }
+import ./touching { a_missed_obstacle_is_untouched, holds, is_past }
 import ./units { Degrees }
 
 // Tilts go in tenths of a degree, so an arc counts as a hit within this many centimeters.
@@ -89,6 +89,26 @@ pub proof fn never_inside(
   claim not holds(shape, arc.path[step - 1], arc.path[step], part, whole)
 
   a_missed_obstacle_is_untouched(obstacle, shape, arc.path[step - 1], arc.path[step], part, whole)
+}
+
+// The same goes for the water itself, with no rounding. Wherever an offered arc's steady stream
+// touches something solid, it's beyond the arc's last step, or has the landing point behind it.
+pub proof fn gets_there_first(
+  scene: Scene,
+  branch: Branch,
+  obstacle: Obstacle,
+  shape: Shape,
+  step: Size,
+  part: Int,
+  whole: Int,
+) {
+  require scene.layout.obstacles.has(obstacle) and obstacle.shapes().has(shape)
+  require step >= 1 and 0 <= part <= whole and whole > 0
+  claim if solve(scene, branch) returns :offered(arc) and step < arc.path.size {
+    (a, b) = (scene.stream(arc.tilt)[step - 1], scene.stream(arc.tilt)[step])
+    not holds(shape, a, b, part, whole)
+      or (step == arc.path.size - 1 and is_past(scene.layout.aim.point(), a, b, part, whole))
+  }
 }
 
 // Water that's aimed at the ground has to get there, and not just pass near the landing point.

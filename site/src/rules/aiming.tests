@@ -1,7 +1,8 @@
 import ./fine { aim_of, cut_near, depth_in, launch, place_of }
 import ./obstacles { Kind, Obstacle }
+import ./parking { parked_at }
 import ./paths { covers, end_of, up_to }
-import ./samples { busy_scene, sample }
+import ./samples { brink_scene, busy_scene, sample }
 import ./scene { Scene }
 import ./units { Degrees }
 
@@ -123,4 +124,25 @@ test "an arc is refused if its water passes just over the landing point and hits
   expect solve(scene, :low) is :blocked(:fence, _)
   scene.layout.aim.x = 69.5
   expect solve(scene, :low) is :offered(_)
+}
+
+test "an offered arc's water is drawn all the way to the arc's end" (seed: u32) {
+  var scene = brink_scene(seed)
+  fans = [0, 120].map(mark => Fan(parked_at(scene, mark).jet()))
+  for mark in 0..=120 {
+    scene.layout.truck_at = mark
+    fan = fans[if scene.layout.facing() > 0 { 0 } else { 1 }]
+    for arc in Branch.all.filter_map(branch => solve_with(fan, scene, branch).arc()) {
+      expect length_of(scene.stream_until_stopped(arc.tilt)) >= length_of(arc.path) - 0.001
+    }
+  }
+}
+
+fn length_of(path: [Point]) -> F64 {
+  var meters = 0.0
+  for i in 1..path.size {
+    meters += place_of(path[i - 1]).distance_to(place_of(path[i]))
+  }
+
+  meters
 }

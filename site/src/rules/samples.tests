@@ -59,6 +59,21 @@ pub fn busy_scene(seed: Int) -> Scene {
   scene
 }
 
+// A landing point that's level with the top of an obstacle, or nearly, and over it or close by.
+// From some mark or other, a stream to it clips a corner or skims the roof.
+pub fn brink_scene(seed: u32) -> Scene {
+  var rng = random.new(Int(seed))
+  var scene = busy_scene(Int(seed))
+  obstacle = Obstacle { kind: Kind.all[rng.below(Kind.all.size)], at: 60 }
+  (scene.layout.obstacles, scene.layout.fire_at) = ([obstacle], 60)
+  scene.layout.aim = Aim {
+    x: Meters.units(rng.between(obstacle.left() / 10 - 10, obstacle.right() / 10 + 10)),
+    y: Meters.units(obstacle.kind.height / 10 + rng.between(-1, 1)),
+  }
+
+  scene
+}
+
 // The first of the seed's scenes to offer the arc, with its tilt. Each has one more obstacle within
 // 12 m of the landing point, where gusts matter most.
 pub fn crowded_shot(seed: u32, branch: Branch) -> (Scene, Degrees) {

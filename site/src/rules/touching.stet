@@ -16,6 +16,11 @@ pub spec fn holds(shape: Shape, a: Point, b: Point, part: Int, whole: Int) -> Bo
   }
 }
 
+// Whether water that's `part / whole` of the way from a to b is moving away from the point.
+pub spec fn is_past(point: Point, a: Point, b: Point, part: Int, whole: Int) -> Bool {
+  part * squared_distance(a, b) > whole * dot(a, b, point)
+}
+
 pub proof fn a_missed_obstacle_is_untouched(
   obstacle: Obstacle,
   shape: Shape,
