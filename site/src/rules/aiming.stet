@@ -2,10 +2,10 @@
 // it's offered, so the rules hold whatever the search does.
 import ./flight { Jet }
 import ./geometry { Point, Shape, squared_distance }
-import ./obstacles { Kind, Obstacle, clears, first_hit, runs_into, until_stopped }
+import ./obstacles { Kind, Obstacle, clears, first_hit, gets_to, runs_into, until_stopped }
 import ./paths { Ray, covers, end_of, up_to }
 import ./scene { Scene }
-import ./touching { a_missed_obstacle_is_untouched, holds, is_past }
+import ./touching { a_missed_obstacle_is_untouched, holds, is_past, is_untouched_before }
 import ./units { Degrees }
 
 // Tilts go in tenths of a degree, so an arc counts as a hit within this many centimeters.
@@ -38,6 +38,7 @@ pub fn Outcome.arc(self) -> Arc? {
 pub spec fn is_sound(arc: Arc, scene: Scene) -> Bool {
   scene.truck.lowest_tilt <= arc.tilt <= scene.truck.highest_tilt
     and clears(arc.path, scene.layout.obstacles)
+    and gets_there(arc.tilt, scene)
     and (scene.layout.aim.y > 0 or clears(scene.stream(arc.tilt), scene.layout.obstacles))
     and arc.path == up_to(scene.stream(arc.tilt), scene.layout.aim.point())
     and squared_distance(end_of(arc.path), scene.layout.aim.point()) <= 50 * 50
@@ -58,7 +59,12 @@ spec fn is_blocked_by(kind: Kind, tilt: Degrees, scene: Scene) -> Bool {
   is_within_limits(tilt, scene)
     and reaches(tilt, scene)
     and (runs_into(path_at(tilt, scene), scene.layout.obstacles, kind)
-      or (scene.layout.aim.y == 0 and runs_into(scene.stream(tilt), scene.layout.obstacles, kind)))
+      or ((scene.layout.aim.y == 0 or not gets_there(tilt, scene))
+        and runs_into(scene.stream(tilt), scene.layout.obstacles, kind)))
+}
+
+spec fn gets_there(tilt: Degrees, scene: Scene) -> Bool {
+  gets_to(scene.stream(tilt), scene.layout.aim.point(), scene.layout.obstacles)
 }
 
 spec fn is_within_limits(tilt: Degrees, scene: Scene) -> Bool {
@@ -108,6 +114,16 @@ pub proof fn gets_there_first(
     (a, b) = (scene.stream(arc.tilt)[step - 1], scene.stream(arc.tilt)[step])
     not holds(shape, a, b, part, whole)
       or (step == arc.path.size - 1 and is_past(scene.layout.aim.point(), a, b, part, whole))
+  }
+
+  if solve(scene, branch) is :offered(arc) and step < arc.path.size {
+    (aim, stream) = (scene.layout.aim.point(), scene.stream(arc.tilt))
+    (a, b) = (stream[step - 1], stream[step])
+    if step < arc.path.size - 1 {
+      a_missed_obstacle_is_untouched(obstacle, shape, a, b, part, whole)
+    } else if not is_past(aim, a, b, part, whole) {
+      is_untouched_before(aim, obstacle, shape, a, b, part, whole)
+    }
   }
 }
 
@@ -162,14 +178,16 @@ fn judge(scene: Scene, tilt: Degrees) -> Outcome {
   if tilt < scene.truck.lowest_tilt or tilt > scene.truck.highest_tilt { return :past_limit(tilt) }
 
   // A shallow stream is still in the air where it passes nearest to a point on the ground.
-  goes_on = target.y == 0 and first_hit(path, scene.layout.obstacles) is none
-  flown = if goes_on { stream } else { path }
-  if first_hit(flown, scene.layout.obstacles) is some(hit) {
-    prove is_blocked_by(hit.obstacle.kind, tilt, scene)
-    return :blocked(hit.obstacle.kind, until_stopped(flown, scene.layout.obstacles))
+  obstacles = scene.layout.obstacles
+  if gets_to(stream, target, obstacles) and (target.y > 0 or first_hit(stream, obstacles) is none) {
+    return :offered(Arc { tilt, path })
   }
 
-  :offered(Arc { tilt, path })
+  flown = if first_hit(path, obstacles) is none { stream } else { path }
+  prove not clears(flown, obstacles)
+  hit = first_hit(flown, obstacles) else panic("the arc or its stream hits something")
+  prove is_blocked_by(hit.obstacle.kind, tilt, scene)
+  :blocked(hit.obstacle.kind, until_stopped(flown, obstacles))
 }
 
 // As the nozzle rises, its stream sweeps out over the target, which is the low arc, and then draws

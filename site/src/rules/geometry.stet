@@ -38,6 +38,24 @@ pub fn Shape.is_missed_by(self, a: Point, b: Point) -> Bool {
   }
 }
 
+// The same, but only as far as where the line is nearest to the point. That place is seldom on a
+// whole centimeter, so it's scaled by `whole` and not rounded.
+pub fn Shape.is_missed_before(self, point: Point, a: Point, b: Point) -> Bool {
+  if @is_missed_by(a, b) { return true }
+  (run, rise, part, whole) = (b.x - a.x, b.y - a.y, dot(a, b, point), squared_distance(a, b))
+  (x, y) = (a.x * whole + run * part, a.y * whole + rise * part)
+  match self {
+    :block(it) => (a.x < it.left and x < it.left * whole)
+      or (a.x > it.right and x > it.right * whole)
+      or (a.y > it.top and y > it.top * whole)
+    :disc(it) => {
+      (across, up) = (i128(x - it.center.x * whole), i128(y - it.center.y * whole))
+      is_approaching = across * run + up * rise <= 0
+      is_approaching and across * across + up * up > i128(it.radius * whole) * (it.radius * whole)
+    }
+  }
+}
+
 fn misses_block(block: Block, a: Point, b: Point) -> Bool {
   if max(a.x, b.x) < block.left or min(a.x, b.x) > block.right { return true }
   if min(a.y, b.y) > block.top { return true }

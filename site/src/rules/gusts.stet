@@ -1,6 +1,5 @@
 // How far gusts move a stream while the nozzle is held still.
 import ./geometry { Point, squared_distance }
-import ./obstacles { until_stopped }
 import ./paths { end_of, up_to }
 import ./scene { Scene }
 import ./strikes { Strike, first_strike }
@@ -55,7 +54,7 @@ pub fn band(scene: Scene, tilt: Degrees) -> Band {
 fn edge(scene: Scene, tilt: Degrees, gust: F64) -> Edge {
   (aim, stream) = (scene.layout.aim.point(), scene.stream(tilt, gust))
   miss = F64(squared_distance(end_of(up_to(stream, aim)), aim)).sqrt() / 100.0
-  path = if aim.y == 0 { stream } else { until_stopped(stream, scene.layout.obstacles) }
+  path = if aim.y == 0 { stream } else { scene.layout.cut_off(stream) }
   overshoot = F64((end_of(path).x - aim.x) * scene.layout.facing()) / 100.0
   Edge { gust, path, overshoot, miss }
 }

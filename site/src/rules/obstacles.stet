@@ -1,6 +1,7 @@
 // The things on the training ground that a stream has to clear.
 import json { Json }
 import ./geometry { Block, Centimeters, Disc, Point, Shape, squared_distance }
+import ./paths { up_to }
 
 pub const ground_length = 120
 
@@ -42,6 +43,10 @@ pub fn Obstacle.shapes(self) -> List<Shape> {
 
 pub fn Obstacle.is_missed_by(self, a: Point, b: Point) -> Bool {
   @is_far_from(a, b) or @shapes().all(shape => shape.is_missed_by(a, b))
+}
+
+pub fn Obstacle.is_missed_before(self, point: Point, a: Point, b: Point) -> Bool {
+  @is_far_from(a, b) or @shapes().all(shape => shape.is_missed_before(point, a, b))
 }
 
 pub fn Obstacle.is_missed_widely_by(self, a: Point, b: Point, margin: Centimeters) -> Bool {
@@ -108,6 +113,15 @@ pub fn first_hit(path: [Point], obstacles: [Obstacle]) -> Hit? {
   }
 
   none
+}
+
+// Whether the path gets to where it's nearest to the point without touching an obstacle.
+pub fn gets_to(path: [Point], point: Point, obstacles: [Obstacle]) -> Bool {
+  approach = up_to(path, point)
+  (a, b) = (path[approach.size - 2], path[approach.size - 1])
+
+  // The approach's end is rounded, which can lift its last step off a corner that the path clips.
+  first_hit(approach, obstacles) is none and obstacles.all(it => it.is_missed_before(point, a, b))
 }
 
 // Where the line from a to b, which has to hit the obstacle, meets its surface, to within a few

@@ -1,8 +1,9 @@
 // All that decides whether a stream reaches: the truck, the weather and where things are.
 import json { Json }
 import ./flight { Jet, Model }
-import ./geometry { Point }
-import ./obstacles { Mark, Obstacle, until_stopped }
+import ./geometry { Point, squared_distance }
+import ./obstacles { Mark, Obstacle, gets_to, until_stopped }
+import ./paths { end_of, up_to }
 import ./units { Degrees, Meters }
 import ./water { Liters, LitersPerMinute }
 
@@ -104,5 +105,15 @@ pub fn Scene.stream(self, tilt: Degrees, gust: F64 = 0.0) -> List<Point> {
 }
 
 pub fn Scene.stream_until_stopped(self, tilt: Degrees, gust: F64 = 0.0) -> List<Point> {
-  until_stopped(@stream(tilt, gust), @layout.obstacles)
+  @layout.cut_off(@stream(tilt, gust))
+}
+
+// The stream as far as where it stops. It's cut 2 cm from a surface, which can be meters early if
+// it skims a roof, so water that gets to the landing point is followed at least that far.
+pub fn Layout.cut_off(self, stream: [Point]) -> List<Point> {
+  (stopped, approach) = (until_stopped(stream, @obstacles), up_to(stream, @aim.point()))
+  from = stream[approach.size - 2]
+  is_early = stopped.size == approach.size
+    and squared_distance(from, end_of(stopped)) < squared_distance(from, end_of(approach))
+  if is_early and gets_to(stream, @aim.point(), @obstacles) { approach } else { stopped }
 }

@@ -1,8 +1,9 @@
 // Compares the search with a slow one, which tries every tenth of a degree from straight down to
 // straight up.
-import ./aiming { Arc, Branch, Outcome, solve }
+import ./aiming { Arc, Branch, Fan, Outcome, solve, solve_with }
+import ./fine { Place, aim_of, depth_in, place_of }
 import ./geometry { Point, squared_distance }
-import ./obstacles { first_hit, until_stopped }
+import ./obstacles { Kind, Obstacle, first_hit, until_stopped }
 import ./paths { covers, end_of, up_to }
 import ./samples { busy_scene, sample }
 import ./scene { Aim, Scene }
@@ -46,7 +47,34 @@ fn outcome_at(scene: Scene, tilt: Degrees) -> Outcome {
     return :blocked(hit.obstacle.kind, until_stopped(flown, scene.layout.obstacles))
   }
 
+  // The water itself may stop on something before the point, though the drawn arc is clear.
+  (stream, obstacles) = (scene.stream(tilt), scene.layout.obstacles)
+  if first_hit(stream, obstacles) is some(hit) and hit.step == path.size - 1 {
+    (a, b) = (place_of(stream[hit.step - 1]), place_of(stream[hit.step]))
+    nearest = best_between(a, b, place => -place.distance_to(aim_of(scene)))
+    depths = obstacles.map(it => depth_in(it, best_between(a, nearest, at => depth_in(it, at))))
+    if depths.any(depth => depth > -1e-7) {
+      return :blocked(hit.obstacle.kind, until_stopped(stream, obstacles))
+    }
+  }
+
   :offered(Arc { tilt, path })
+}
+
+// The place on the line that scores most. It tries a hundred, and closes in on the best.
+fn best_between(a: Place, b: Place, score: fn(Place) -> F64) -> Place {
+  var from = a, to = b
+  for _ in 0..5 {
+    places = List.filled_by(101, i => Place {
+      x: from.x + (to.x - from.x) * F64(i) / 100.0,
+      y: from.y + (to.y - from.y) * F64(i) / 100.0,
+    })
+
+    best = List.filled_by(101, i => i).max_by(i => score(places[i])) else panic("there are places")
+    (from, to) = (places[max(best - 1, 0)], places[min(best + 1, 100)])
+  }
+
+  from
 }
 
 fn expect_to_agree(scene: Scene) {
@@ -135,4 +163,26 @@ test "in still air, a landing point on the nozzle itself is too close" {
   scene.layout.aim = Aim { x: 10, y: 4 }
   expect_to_agree(scene)
   expect Branch.all.all(branch => solve(scene, branch) == :past_limit(-90))
+}
+
+// About one arc in 3,000 behind a fence grazes it, so this tries each mark and many points.
+test "at the brink of an obstacle, an arc is blocked exactly if its water stops before the point" {
+  set_time_limit(120s)
+  obstacle = Obstacle { kind: each(Kind.fence, Kind.container, Kind.fuselage), at: 60 }
+  var scene = sample(0), grazes = 0
+  fan = Fan(scene.jet())
+  for mark in 0..=120 {
+    for (x, y) in List.filled_by(142, i => (570 + i / 2, obstacle.kind.height / 10 - i % 2)) {
+      (scene.layout.truck_at, scene.layout.obstacles) = (mark, [])
+      scene.layout.aim = Aim { x: Meters.units(x), y: Meters.units(y) }
+      arc = solve_with(fan, scene, :low).arc() else continue
+
+      scene.layout.obstacles = [obstacle]
+      outcome = solve_with(fan, scene, :low)
+      expect outcome == :no_room or outcome == outcome_at(scene, arc.tilt)
+      if outcome is :blocked(_, _) and first_hit(arc.path, [obstacle]) is none { grazes += 1 }
+    }
+  }
+
+  expect grazes > 0
 }

@@ -1,7 +1,7 @@
 // A trainee's shot: where its water goes in the steady wind, and what's said of it.
 import ./aiming { Branch, solve }
 import ./geometry { Point, squared_distance }
-import ./obstacles { Kind, clears, first_hit, runs_into, stops_on }
+import ./obstacles { Kind, clears, first_hit, gets_to, runs_into, stops_on }
 import ./paths { end_of, up_to }
 import ./scene { Scene }
 import ./units { Degrees, Meters }
@@ -71,14 +71,10 @@ fn effect_of(scene: Scene, tilt: Degrees) -> Effect {
 
 // Whether the water gets near enough to a raised landing point before it stops.
 fn comes_near(scene: Scene, tilt: Degrees) -> Bool {
-  aim = scene.layout.aim.point()
-  approach = up_to(scene.stream(tilt), aim)
-
-  // A stopped stream ends where it's first within 2 cm of the obstacle, which can be meters early
-  // if it skims a roof. So an approach that touches nothing counts in full, as it does for an arc.
-  is_clear = first_hit(approach, scene.layout.obstacles) is none
-  flown = if is_clear { approach } else { up_to(scene.stream_until_stopped(tilt), aim) }
-  squared_distance(end_of(flown), aim) <= raised_radius * raised_radius
+  (aim, stream) = (scene.layout.aim.point(), scene.stream(tilt))
+  is_clear = gets_to(stream, aim, scene.layout.obstacles)
+  flown = if is_clear { stream } else { scene.stream_until_stopped(tilt) }
+  squared_distance(end_of(up_to(flown, aim)), aim) <= raised_radius * raised_radius
 }
 
 // How near the path comes to the point, rounded up to a centimeter.

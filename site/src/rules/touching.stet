@@ -44,6 +44,75 @@ pub proof fn a_missed_obstacle_is_untouched(
   }
 }
 
+// The same for a line that's only said to miss the obstacle until it's past a point.
+pub proof fn is_untouched_before(
+  point: Point,
+  obstacle: Obstacle,
+  shape: Shape,
+  a: Point,
+  b: Point,
+  part: Int,
+  whole: Int,
+) {
+  require 0 <= part <= whole and whole > 0 and not is_past(point, a, b, part, whole)
+  require obstacle.is_missed_before(point, a, b) and obstacle.shapes().has(shape)
+  claim not holds(shape, a, b, part, whole)
+
+  (run, rise, along, length) = (b.x - a.x, b.y - a.y, dot(a, b, point), squared_distance(a, b))
+  if obstacle.is_far_from(a, b) {
+    a_missed_obstacle_is_untouched(obstacle, shape, a, b, part, whole)
+  } else if shape.is_missed_by(a, b) {
+    a_miss_never_touches(shape, a, b, part, whole)
+  } else {
+    prove shape.is_missed_before(point, a, b)
+    match shape {
+      :block(it) => {
+        gap_stays_open(it.left - a.x, run, along, length, part, whole)
+        gap_stays_open(a.x - it.right, -run, along, length, part, whole)
+        gap_stays_open(a.y - it.top, -rise, along, length, part, whole)
+      }
+      :disc(it) => {
+        (x, y, limit) = (a.x - it.center.x, a.y - it.center.y, it.radius * it.radius)
+        approach_stays_out(x, y, run, rise, along, length, part, whole, limit)
+      }
+    }
+  }
+}
+
+// In these two, what's true at `along / length` of a line is true earlier, at `part / whole`.
+proof fn gap_stays_open(gap: Int, closing: Int, along: Int, length: Int, part: Int, whole: Int) {
+  require part >= 0 and whole > 0 and length >= 0 and part * length <= whole * along
+  claim if gap > 0 and closing * along < gap * length and length > 0 {
+    closing * part < gap * whole
+  }
+}
+
+proof fn approach_stays_out(
+  x: Int,
+  y: Int,
+  run: Int,
+  rise: Int,
+  along: Int,
+  length: Int,
+  part: Int,
+  whole: Int,
+  limit: Int,
+) {
+  spec across = x * length + run * along
+  spec up = y * length + rise * along
+
+  require whole > 0 and part * length <= whole * along
+  require across * run + up * rise <= 0 and square(across) + square(up) > limit * length * length
+
+  claim square(x * whole + run * part) + square(y * whole + rise * part) > limit * whole * whole
+
+  // Followed backward from there, the line is leaving the disc.
+  back = whole * along - part * length
+  leaving_stays_out(across, up, -run, -rise, back, whole, limit * length * length)
+  prove across * whole - run * back == (x * whole + run * part) * length
+  prove up * whole - rise * back == (y * whole + rise * part) * length
+}
+
 proof fn stays_in_box(shape: Shape, box: Block, a: Point, b: Point, part: Int, whole: Int) {
   require whole > 0
   require match shape {
