@@ -109,8 +109,6 @@ proof fn approach_stays_out(
   // Followed backward from there, the line is leaving the disc.
   back = whole * along - part * length
   leaving_stays_out(across, up, -run, -rise, back, whole, limit * length * length)
-  prove across * whole - run * back == (x * whole + run * part) * length
-  prove up * whole - rise * back == (y * whole + rise * part) * length
 }
 
 proof fn stays_in_box(shape: Shape, box: Block, a: Point, b: Point, part: Int, whole: Int) {
