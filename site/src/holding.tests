@@ -254,6 +254,24 @@ test "a held stream that hits an unreachable point is said to be close enough" {
   expect times_close_enough(tab) == 0
 }
 
+test "a hit from past the tilt limit, or from a truck with no room, isn't called close enough" {
+  set_time_limit(120s)
+  tab = open_on(lesson(:lob))
+  for label in ["Hold the high arc", "Truck setup"] { tab.click(label) }
+  enter(tab, "Highest tilt (°)", "45")
+  expect line(tab) == "Held at 63.2°: Hit." and times_close_enough(tab) == 0
+  expect text_of(tab, "held-limit") == "That tilt is past the nozzle's limit of 45.0°."
+
+  crowded = open_tab("/", browser: "crowded")
+  crowded.click("Hold the low arc")
+  drag(crowded, (38.0, 1.0), (15.0, 1.0))
+  expect line(crowded) == "Held at 17.7°: Hit." and times_close_enough(crowded) == 0
+  expect crowded.is_visible("The truck has no room here.")
+  crowded.click("Undo")
+  expect line(crowded) == "Held at 17.7°: Hit."
+  expect not crowded.is_visible("The truck has no room here.")
+}
+
 test "a finished question says close enough once, whether or not a shot hit as well" {
   set_time_limit(120s)
   tab = open_on(lesson(:upwind))
