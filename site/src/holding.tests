@@ -1,7 +1,7 @@
 // Holding a tilt. The figures are the ticket's.
 import test_tabs { BrowserTab, css, open_blank_tab, open_tab, wait }
 import ./reading {
-  drag, open_on, painted, point_at, pull, readout, shoot, text_of, times_close_enough,
+  drag, open_on, painted, point_at, pull, readout, save, shoot, text_of, times_close_enough,
 }
 import ./rules/fine { Place, cut_inside, depth_in, launch }
 import ./rules/obstacles { Obstacle }
@@ -270,6 +270,33 @@ test "a hit from past the tilt limit, or from a truck with no room, isn't called
   crowded.click("Undo")
   expect line(crowded) == "Held at 17.7°: Hit."
   expect not crowded.is_visible("The truck has no room here.")
+}
+
+// In the 15 kt headwind the held stream is only close enough, and in 22 kt it's stopped.
+test "the notes beside the held line give the true reasons, in every mix of them" {
+  set_time_limit(120s)
+  var scene = lesson(:upwind)
+  scene.weather.wind = -14
+  tab = open_on(scene)
+  tab.click("Hold the low arc")
+  for knots in [-14, -15, -22] {
+    for (is_past_limit, is_crowded) in [
+      (false, false), (true, false), (false, true), (true, true),
+    ] {
+      scene.weather.wind = knots
+      scene.truck.highest_tilt = if is_past_limit { 26.5 } else { 26.6 }
+      scene.layout.fire_at = if is_crowded { 8 } else { 58 }
+      save(tab, scene)
+      wait(1s)
+
+      var notes = List<Text>()
+      if is_past_limit { notes.push("That tilt is past the nozzle's limit of 26.5°.") }
+      if is_crowded { notes.push("The truck has no room here.") }
+      if notes.is_empty() and knots == -15 { notes.push(wording.close_enough) }
+      expect tab.texts(css(".holding > span")) == notes
+      expect line(tab).ends_with("Hit.") == (knots != -22)
+    }
+  }
 }
 
 test "a finished question says close enough once, whether or not a shot hit as well" {

@@ -3,9 +3,14 @@ import json
 import test_tabs { BrowserTab, css, open_blank_tab, open_tab }
 import ./rules/scene { Scene }
 
+// The page hears this as a change from another tab.
+pub fn save(tab: BrowserTab, scene: Scene) {
+  tab.store(:local, "drill", "\{\"scene\":{json.encode(scene)},\"throws\":[]\}")
+}
+
 pub fn open_on(scene: Scene) -> BrowserTab {
   tab = open_tab("/")
-  tab.store(:local, "drill", "\{\"scene\":{json.encode(scene)},\"throws\":[]\}")
+  save(tab, scene)
   tab.reload()
   tab
 }
