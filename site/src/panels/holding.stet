@@ -20,18 +20,23 @@ pub view HeldLine() {
   live is_explained = examiner.current?.question().has_hit() == true
 
   if held.shot is some(shot) {
+    limit_note = wording.beyond_limit(shot.tilt, on_show.scene.truck)
+    has_room = on_show.scene.layout.has_room_for_truck()
+
+    // Past a limit or with no room, even a stream that's right on the point isn't offered.
+    is_only_close = shot.effect == :hit and answers.offered.is_empty() and has_room and limit_note is none
+
     <div class="holding">
       <div class="line">
         <i class="key-held"></i>
         <b id="held" role="status">{wording.held_shot(shot)}</b>
         <button class="small" on.click={held.let_go()}><Icon name={icons.pin_off}/>"Let go"</button>
       </div>
-      if shot.effect == :hit and answers.offered.is_empty() and not @is_explained {
+      if is_only_close and not @is_explained {
         <span class="muted">{wording.close_enough}</span>
       }
-      if wording.beyond_limit(shot.tilt, on_show.scene.truck) is some(note) {
-        <span id="held-limit" class="warning">{note}</span>
-      }
+      if limit_note is some(note) { <span id="held-limit" class="warning">{note}</span> }
+      if not has_room { <span class="warning">"The truck has no room here."</span> }
     </div>
   }
 }
