@@ -2,6 +2,7 @@ import ./aiming { Branch, solve }
 import ./fine { aim_of, cut_inside, cut_near, is_aimed_at, launch }
 import ./lessons { Lesson }
 import ./obstacles { Kind, Obstacle, first_hit }
+import ./geometry { cross }
 import ./paths { covers }
 import ./samples { crowded_shot, sample, skin_shot }
 import ./scene { Aim, Gust }
@@ -142,6 +143,31 @@ test "a raised point's band goes to wherever a whole knot's spray stops" (
     end = end_of(scene.stream_until_stopped(tilt, F64(knots)))
     expect drawn.any(outline => outline.has(end))
   }
+}
+
+// Whether the page paints the point. It fills wherever an outline winds round, as SVG does, and
+// draws the outline itself 10 cm to each side.
+fn is_painted(outlines: List<List<Point>>, point: Point) -> Bool {
+  outlines.any(outline => {
+    var winding = 0
+    for i, a in outline {
+      b = outline[(i + 1) % outline.size]
+      if a.y <= point.y < b.y and cross(a, b, point) > 0 { winding += 1 }
+      if b.y <= point.y < a.y and cross(a, b, point) < 0 { winding -= 1 }
+    }
+
+    winding != 0 or squared_distance(end_of(up_to(outline, point)), point) <= 10 * 10
+  })
+}
+
+test "in a strong headwind, the band covers its arc right up to the peak" {
+  var scene = sample(39, wind: -35, gust: 9)
+  (scene.layout.fire_at, scene.layout.aim) = (100, Aim { x: 42, y: 1 })
+  arc = solve(scene, :high).arc() else panic("the high arc should reach")
+  spread = band(scene, arc.tilt)
+  expect arc.tilt == 56.8 and spread.widest_miss?.round_to(1) == 4.2
+  expect (spread.shortest.to_fixed(1), spread.longest.to_fixed(1)) == ("-13.5", "12.7")
+  expect arc.path.filter(point => not is_painted(spread.outlines, point)) == []
 }
 
 test "the band has no gap beside a fuselage, and leaves out the hull and its shadow" {
