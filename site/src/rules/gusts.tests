@@ -170,6 +170,22 @@ test "in a strong headwind, the band covers its arc right up to the peak" {
   expect arc.path.filter(point => not is_painted(spread.outlines, point)) == []
 }
 
+test "a band covers its arc, and the stream of every whole knot" (seed: u32, branch: Branch) {
+  for (scene, tilt) in [crowded_shot(seed, branch), skin_shot(seed, branch)] {
+    (aim, drawn) = (scene.layout.aim.point(), band(scene, tilt).outlines)
+    var points = up_to(scene.stream(tilt), aim)
+    for knots in -scene.weather.gust..=scene.weather.gust {
+      points += if aim.y == 0 {
+        scene.stream(tilt, F64(knots))
+      } else {
+        scene.stream_until_stopped(tilt, F64(knots))
+      }
+    }
+
+    expect points.filter(point => not is_painted(drawn, point)) == []
+  }
+}
+
 test "the band has no gap beside a fuselage, and leaves out the hull and its shadow" {
   var scene = sample(0)
   Lesson.cooling.set_up(edit scene)
