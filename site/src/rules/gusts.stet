@@ -1,5 +1,5 @@
 // How far gusts move a stream while the nozzle is held still.
-import ./geometry { Point, squared_distance }
+import ./geometry { Point, cross, squared_distance }
 import ./paths { end_of, up_to }
 import ./scene { Scene }
 import ./strikes { Strike, first_strike }
@@ -13,7 +13,8 @@ const finest_gust = 1.0 / 64.0
 
 // `overshoot` is how many meters past the landing point the stream stops, along the ground, or
 // negative if it's short. `miss` is how near it would pass that point with nothing in its way.
-data Edge { gust: F64, path: List<Point>, overshoot: F64, miss: F64 }
+// `crossing` is the point of the path at which a stronger gust's stream goes from under it to over.
+data Edge { gust: F64, path: List<Point>, overshoot: F64, miss: F64, crossing: Size }
 
 // `shortest` and `longest` are the least and the greatest overshoot. Only a raised landing point
 // has a `widest_miss`.
@@ -56,7 +57,18 @@ fn edge(scene: Scene, tilt: Degrees, gust: F64) -> Edge {
   miss = F64(squared_distance(end_of(up_to(stream, aim)), aim)).sqrt() / 100.0
   path = if aim.y == 0 { stream } else { scene.layout.cut_off(stream) }
   overshoot = F64((end_of(path).x - aim.x) * scene.layout.facing()) / 100.0
-  Edge { gust, path, overshoot, miss }
+  crossing = last_over(stream, scene.stream(tilt, gust + 1.0), scene.layout.facing())
+  Edge { gust, path, overshoot, miss, crossing: min(crossing, path.size - 1) }
+}
+
+// The last point at which the stream is over the other one, or its start if it never is.
+fn last_over(stream: [Point], other: [Point], facing: Int) -> Size {
+  // The step to the ground is left out, since it can be too short to have a direction.
+  for i in reverse 1..min(stream.size, other.size) - 2 {
+    if cross(stream[i], stream[i + 1], other[i]) * facing < 0 { return i }
+  }
+
+  0
 }
 
 fn is_jump(one: Edge, other: Edge) -> Bool {
@@ -78,10 +90,33 @@ fn outlines(edges: [Edge]) -> List<List<Point>> {
   var found = List<List<Point>>(), first = 0
   for i, last in edges {
     if edges.get(i + 1) is some(next) and not is_jump(last, next) { continue }
-    ends = edges[min(first + 1, i)..i].map(it => end_of(it.path))
-    found.push(edges[first].path + ends + last.path.reversed())
+    found.push(outline(edges[first..=i]))
     first = i + 1
   }
 
   found
+}
+
+// The streams cross one another, so a single loop round the outer two would leave a notch. This
+// makes one loop as far as their crossings, and another from there on. Both go the same way round,
+// so they don't cancel where they overlap.
+fn outline(edges: [Edge]) -> List<Point> {
+  (first, last) = (edges[0], edges[edges.size - 1])
+  seam = through_crossings(edges).reversed()
+  ends = edges[min(1, edges.size - 1)..edges.size - 1].map(it => end_of(it.path))
+  later = first.path[first.crossing + 1..] + ends + last.path[last.crossing + 1..].reversed()
+  last.path[..last.crossing] + seam + later + seam + first.path[..first.crossing].reversed()
+}
+
+// Where streams all but coincide, rounding scatters their crossings. So this follows each stream
+// from the one before's crossing to its own, since a straight line would cut across dry air.
+fn through_crossings(edges: [Edge]) -> List<Point> {
+  var points = List<Point>(), from = edges[0].crossing
+  for it in edges {
+    (start, end) = (min(from, it.path.size - 1), it.crossing)
+    points += if start <= end { it.path[start..=end] } else { it.path[end..=start].reversed() }
+    from = end
+  }
+
+  points
 }

@@ -2,7 +2,6 @@ import ./aiming { Branch, solve }
 import ./fine { aim_of, cut_inside, cut_near, is_aimed_at, launch }
 import ./lessons { Lesson }
 import ./obstacles { Kind, Obstacle, first_hit }
-import ./geometry { cross }
 import ./paths { covers }
 import ./samples { crowded_shot, sample, skin_shot }
 import ./scene { Aim, Gust }
@@ -183,6 +182,22 @@ test "a band covers its arc, and the stream of every whole knot" (seed: u32, bra
     }
 
     expect points.filter(point => not is_painted(drawn, point)) == []
+  }
+}
+
+// A line that cut across under a stream would paint air that no water passes through.
+test "on open ground, a band's outline stays among its streams" (seed: u32, branch: Branch) {
+  (crowded, tilt) = crowded_shot(seed, branch)
+  var scene = copy crowded
+  scene.layout.obstacles.clear()
+  strongest = 4 * scene.weather.gust
+  streams = List.filled_by(2 * strongest + 1, i => scene.stream(tilt, F64(i - strongest) / 4.0))
+  for outline in band(scene, tilt).outlines {
+    for i in 1..outline.size {
+      (a, b) = (outline[i - 1], outline[i])
+      middle = Point { x: (a.x + b.x) / 2, y: (a.y + b.y) / 2 }
+      expect streams.any(it => squared_distance(end_of(up_to(it, middle)), middle) <= 10 * 10)
+    }
   }
 }
 
