@@ -41,3 +41,11 @@ test "stronger gusts dim a parking lane without shortening it" {
   expect tab.count(css(".branch-high .clear")) == 0
   expect tab.bounding_boxes(css(".branch-high .gusty")).map(box => (box.x, box.width)) == before
 }
+
+test "a held stream isn't drawn over an arc's label" {
+  tab = open_tab("/")
+  for label in ["Cool the skin", "Hold the high arc"] { tab.click(label) }
+  tab.type("Wind", "0")
+  expect tab.texts(css(".tilt")) == ["56.6°"] and tab.count(css(".held-stream")) == 1
+  expect tab.count(css(":is(.tilt, :has(.tilt)) ~ .held-stream")) == 0
+}
