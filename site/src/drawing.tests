@@ -1,6 +1,8 @@
 // These read the picture back. Its units are tenths of a meter, and up is negative.
-import test_tabs { css, open_tab }
-import ./reading { number_in }
+import test_tabs { BrowserTab, css, open_tab }
+import ./reading { number_in, open_on, shoot }
+import ./rules/samples { sample }
+import ./rules/units { Meters }
 
 with test_tabs
 
@@ -48,4 +50,38 @@ test "a held stream isn't drawn over an arc's label" {
   tab.type("Wind", "0")
   expect tab.texts(css(".tilt")) == ["56.6°"] and tab.count(css(".held-stream")) == 1
   expect tab.count(css(":is(.tilt, :has(.tilt)) ~ .held-stream")) == 0
+}
+
+// SVG paints in order, so the labels have to come last, and stand apart.
+fn expect_readable(tab: BrowserTab, labels: List<Text>) {
+  expect tab.texts(css("#ground > .label")) == labels
+  expect tab.count(css("#ground > .label ~ :not(.label)")) == 0
+  expect_apart(tab)
+}
+
+fn expect_apart(tab: BrowserTab) {
+  [low, high] = tab.bounding_boxes(css(".tilt")) else panic("both arcs should be offered")
+  expect not low.overlaps(high)
+}
+
+test "nothing is drawn over a label, whatever else is in the picture" {
+  tab = open_tab("/")
+  for label in ["Hold the high arc", "Spray the low arc"] { tab.click(label) }
+  expect_readable(tab, ["17.7°", "49.2°"])
+  tab.click("Test me")
+  for tilt in ["12", "12.5", "18"] { shoot(tab, tilt) }
+  expect_readable(tab, ["1", "2", "3", "17.7°", "49.2°"])
+}
+
+// Each is near the limit of the stream's reach, where the arcs are flat in a headwind, or else
+// tall.
+test "two arcs that are close together don't hide each other's label" {
+  var scene = sample(0)
+  (scene.weather.wind, scene.layout.aim.x) =
+    each((-40, Meters.units(254)), (-10, Meters.units(504)))
+  tab = open_on(scene)
+  for width in [390, 1280] {
+    tab.resize(width, 800)
+    expect_apart(tab)
+  }
 }
