@@ -7,6 +7,7 @@
   --paper: light-dark(#fff, #0e1420);
   --apron: light-dark(#2b333f, #171d27);
   --refusal: light-dark(#c4271c, #ff8378);
+  --shot: light-dark(#b5530c, #ffb454);
 }
 
 .branch-low { --branch: light-dark(#0b6fc2, #5cb8ff); }

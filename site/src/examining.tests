@@ -8,7 +8,7 @@ import ./rules/samples { lesson }
 with test_tabs
 
 // Everything on the page that draws or tells an answer, or leads to one.
-const answers = ".stream .lanes .reach .legend .verdict .readouts [role=tab] #chart"
+const answers = ".stream .tilt .lanes .reach .legend .verdict .readouts [role=tab] #chart"
 
 test "an open question has its number, wind, distance and water, and none of the answers" {
   tab = open_tab("/")

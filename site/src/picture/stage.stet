@@ -8,6 +8,7 @@ import ../nozzle
 import ../on_show
 import ./dragging { Movable }
 import ./frame
+import ./labels { ShotLabel, TiltLabels }
 import ./markings { Legend, ParkingLanes, ReachTape }
 import ./pieces { Crosshair, FirePan, FireTruck, Structure }
 import ./scenery { Scenery }
@@ -39,6 +40,7 @@ view Ground() {
 
   live middle = (F64(dragging.truck_at_rest) + F64(drill.settled.layout.aim.x)) * 5.0
   live question = examiner.current?.at
+  live tries = examiner.current?.question().tries else []
 
   // Where the picture is wider than the screen, this brings the stream into view.
   task center_stream {
@@ -78,8 +80,8 @@ view Ground() {
           for answer in answers.arcs { <Stream answer={answer}/> }
         </g>
       }
-      for i, made in examiner.current?.question().tries else [] key i {
-        if made is :shot(shot) { <ShotTrace shot={shot} number={i + 1}/> }
+      for i, made in @tries key i {
+        if made is :shot(shot) { <ShotTrace shot={shot}/> }
       }
       if nozzle.stream is some(path) { <Water path={path}/> }
       if held.shot is some(shot) { <HeldStream path={shot.trace}/> }
@@ -89,6 +91,10 @@ view Ground() {
       <Movable piece={:aim} label="Landing point">
         <Crosshair aim={@layout.aim} is_unreachable={@is_unreachable}/>
       </Movable>
+      for i, made in @tries key i {
+        if made is :shot(shot) { <ShotLabel shot={shot} number={i + 1}/> }
+      }
+      if on_show.has_answers { <TiltLabels/> }
     </svg>
   </div>
 }

@@ -5,15 +5,11 @@ polyline { fill: none; stroke-linecap: round; stroke-linejoin: round; }
 .band { fill: var(--branch); stroke: var(--branch); stroke-width: 2; stroke-linejoin: round; }
 .arc { stroke: var(--branch); stroke-width: 4.5; }
 .ripples { stroke: #fff; stroke-width: 1.6; stroke-dasharray: 5 19; animation: run 0.5s linear infinite; }
-.tilt rect { fill: var(--branch); }
-.tilt text { fill: var(--paper); font-size: 15px; font-weight: 700; text-anchor: middle; }
 .trace { stroke: var(--ink); stroke-opacity: 0.55; stroke-width: 2; stroke-dasharray: 1 6; }
 .impact { stroke: var(--refusal); stroke-width: 3.5; stroke-linecap: round; }
 
-.shot { color: light-dark(#b5530c, #ffb454); pointer-events: none; }
-.shot polyline { stroke: currentColor; stroke-width: 3; stroke-dasharray: 8 6; }
-.shot circle { fill: currentColor; }
-.shot text { fill: var(--paper); font-size: 13px; font-weight: 700; text-anchor: middle; }
+.shot { pointer-events: none; }
+.shot polyline { stroke: var(--shot); stroke-width: 3; stroke-dasharray: 8 6; }
 
 .held-stream { pointer-events: none; }
 .held-stream polyline { stroke: var(--ink); stroke-width: 3.5; stroke-dasharray: 13 9; }
@@ -28,7 +24,3 @@ polyline { fill: none; stroke-linecap: round; stroke-linejoin: round; }
 .drop { fill: #56c2fa; animation: splash 450ms ease-out infinite; }
 
 @keyframes splash { to { transform: translateY(-38px); opacity: 0; } }
-
-@media (max-width: 60rem) {
-  .tilt > *, .shot g > * { scale: 1.35; }
-}

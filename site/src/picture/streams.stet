@@ -1,6 +1,6 @@
 // The arcs and their gust bands.
 import ../answers { Answer }
-import ../rules/aiming { Arc, Branch }
+import ../rules/aiming { Arc }
 import ../rules/geometry { Point }
 import ../rules/paths { end_of }
 import ../rules/shots { Shot }
@@ -16,28 +16,16 @@ pub view Stream(answer: Answer) {
       </g>
     }
     match answer.outcome {
-      :offered(arc) => <Offered arc={arc} branch={answer.branch}/>
+      :offered(arc) => <Offered arc={arc}/>
       :blocked(_, path) => <Blocked path={path}/>
       else => {}
     }
   </g>
 }
 
-view Offered(arc: Arc, branch: Branch) {
+view Offered(arc: Arc) {
   <polyline class="arc" points={frame.points(arc.path)}/>
   <polyline class="ripples" points={frame.points(arc.path)}/>
-
-  // Halfway through its flight, a stream is near its top and well away from the truck.
-  middle = arc.path[arc.path.size / 2]
-
-  // A tall low arc is close to the high one, so its label goes underneath.
-  shift = if branch == :low and middle.y > 1000 { 26.0 } else { -24.0 }
-  y = max(frame.units(-middle.y) + shift, frame.top + 18.0)
-
-  <g class="tilt" transform="translate({frame.units(middle.x)} {y})">
-    <rect x="-31" y="-12" width="62" height="24" rx="12"/>
-    <text y="5">"{arc.tilt}°"</text>
-  </g>
 }
 
 // A blocked arc isn't offered, but its trace shows why.
@@ -51,17 +39,8 @@ view Blocked(path: List<Point>) {
   />
 }
 
-// A trainee's shot, with the number of its try a little before where it stopped.
-pub view ShotTrace(shot: Shot, number: Int) {
-  place = shot.trace[shot.trace.size * 3 / 4]
-
-  <g class="shot" aria-hidden="true">
-    <polyline points={frame.points(shot.trace)}/>
-    <g transform="translate({frame.units(place.x)} {max(frame.units(-place.y), frame.top + 14.0)})">
-      <circle r="10"/>
-      <text y="4.5">"{number}"</text>
-    </g>
-  </g>
+pub view ShotTrace(shot: Shot) {
+  <g class="shot" aria-hidden="true"><polyline points={frame.points(shot.trace)}/></g>
 }
 
 // The stream at a held tilt, with a dot where it stops.
