@@ -72,6 +72,17 @@ test "wherever a scroll starts and whichever way it goes, the page is left as it
   }
 }
 
+// A test's page doesn't glide on after a swipe, so here another finger keeps it scrolling.
+test "a touch that lands on a slider while the page is scrolling leaves it alone" {
+  tab = open_on_phone(390, 844)
+  tab.finger_down(css("figcaption"), 100.0, 30.0, finger: 2)
+  tab.finger_move(css("figcaption"), 100.0, -70.0, finger: 2)
+  _ = touch(tab, "Wind", 0.8)
+  tab.finger_up()
+  tab.finger_up(finger: 2)
+  expect_first_drill(tab)
+}
+
 fn point_along(tab: BrowserTab, slider: Str, share: F64) {
   tab.point_at(slider, tab.bounding_box(slider).width * share, 8.0)
 }
