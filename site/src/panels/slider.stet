@@ -1,5 +1,6 @@
 // A slider that a scroll leaves alone, and that counts wherever it's let go. The browser's own
 // change event gives neither: it comes after a scroll, and not if a slide ends where it began.
+import browser
 
 // `on.slide` hears each move. A slide then ends with `on.settle`, or else with `on.cancel`, which
 // is given the value from before it.
@@ -35,6 +36,7 @@ pub view Slider(setting: F64, on.slide: F64, on.settle, on.cancel: F64, ...input
     type="range"
     value={@thumb_at}
     on.pointerdown={@before = @before else setting}
+    on.touchstart={if is_stopping_a_scroll(event.handle) { cancel() }}
     on.input={slide(value)}
     on.pointerup={let_go()}
     on.change={let_go()}
@@ -42,6 +44,9 @@ pub view Slider(setting: F64, on.slide: F64, on.settle, on.cancel: F64, ...input
     ...
   />
 }
+
+// A touch can't be canceled if it lands while the page is still gliding from a swipe.
+fn is_stopping_a_scroll(touch: EventHandle) -> Bool { browser.event_of(touch)?.cancelable == false }
 
 // The value of a slider that goes in steps of 1.
 pub fn whole(value: F64) -> Int { value.to_int() else panic("a slider's value is a number") }
