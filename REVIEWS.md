@@ -1,5 +1,8 @@
 # Reviews
 
+Bugs 1 to 4 below have since been fixed, and scrolling no longer changes a slider. The owner has
+settled the rest as the page stands, and README.md gives its known limits.
+
 ## 2027-01-09, at f83a68b
 
 I used the built page in Chromium by mouse, keys and touch, at 1280 and 390 pixels wide. I tried
