@@ -24,7 +24,7 @@ pub view HeldLine() {
     has_room = on_show.scene.layout.has_room_for_truck()
 
     // Past a limit or with no room, even a stream that's right on the point isn't offered.
-    is_only_close = shot.effect == :hit and answers.offered.is_empty() and has_room and limit_note is none
+    is_allowed = has_room and limit_note is none
 
     <div class="holding">
       <div class="line">
@@ -32,7 +32,7 @@ pub view HeldLine() {
         <b id="held" role="status">{wording.held_shot(shot)}</b>
         <button class="small" on.click={held.let_go()}><Icon name={icons.pin_off}/>"Let go"</button>
       </div>
-      if is_only_close and not @is_explained {
+      if shot.effect == :hit and is_allowed and answers.offered.is_empty() and not @is_explained {
         <span class="muted">{wording.close_enough}</span>
       }
       if limit_note is some(note) { <span id="held-limit" class="warning">{note}</span> }

@@ -12,8 +12,12 @@ const label_height = 34.0
 pub view TiltLabels() {
   [low, high] = answers.arcs.map(answer => answer.outcome.arc()) else panic("there are two arcs")
 
-  if low is some(arc) { <TiltLabel arc={arc} branch={:low} place={low_place(arc, high)}/> }
-  if high is some(arc) { <TiltLabel arc={arc} branch={:high} place={beside(arc, -24.0)}/> }
+  if low is some(arc) {
+    <TiltLabel arc={arc} branch={:low} place={low_place(arc, high)}/>
+  }
+  if high is some(arc) {
+    <TiltLabel arc={arc} branch={:high} place={beside(arc, -24.0)}/>
+  }
 }
 
 view TiltLabel(arc: Arc, branch: Branch, place: (F64, F64)) {
