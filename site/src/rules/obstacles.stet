@@ -117,6 +117,10 @@ pub fn first_hit(path: [Point], obstacles: [Obstacle]) -> Hit? {
 
 // Whether the path gets to where it's nearest to the point without touching an obstacle.
 pub fn gets_to(path: [Point], point: Point, obstacles: [Obstacle]) -> Bool {
+  // Nothing that's beyond the step on which it passes the point can count against it.
+  spec passed = up_to(path, point)
+  claim if clears(passed, obstacles) and clears(path[..passed.size], obstacles) { result }
+
   approach = up_to(path, point)
   (a, b) = (path[approach.size - 2], path[approach.size - 1])
 

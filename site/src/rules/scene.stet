@@ -2,7 +2,7 @@
 import json { Json }
 import ./flight { Jet, Model }
 import ./geometry { Point, squared_distance }
-import ./obstacles { Mark, Obstacle, gets_to, until_stopped }
+import ./obstacles { Mark, Obstacle, first_hit, gets_to }
 import ./paths { end_of, up_to }
 import ./units { Degrees, Meters }
 import ./water { Liters, LitersPerMinute }
@@ -111,9 +111,10 @@ pub fn Scene.stream_until_stopped(self, tilt: Degrees, gust: F64 = 0.0) -> List<
 // The stream as far as where it stops. It's cut 2 cm from a surface, which can be meters early if
 // it skims a roof, so water that gets to the landing point is followed at least that far.
 pub fn Layout.cut_off(self, stream: [Point]) -> List<Point> {
-  (stopped, approach) = (until_stopped(stream, @obstacles), up_to(stream, @aim.point()))
-  from = stream[approach.size - 2]
-  is_early = stopped.size == approach.size
-    and squared_distance(from, end_of(stopped)) < squared_distance(from, end_of(approach))
-  if is_early and gets_to(stream, @aim.point(), @obstacles) { approach } else { stopped }
+  hit = first_hit(stream, @obstacles) else return stream
+  (approach, from) = (up_to(stream, @aim.point()), stream[hit.step - 1])
+  is_early = hit.step == approach.size - 1
+    and squared_distance(from, hit.place) < squared_distance(from, end_of(approach))
+  if is_early and gets_to(stream, @aim.point(), @obstacles) { return approach }
+  stream[..hit.step] + [hit.place]
 }
