@@ -1,7 +1,8 @@
 // No claim says what a view draws. So these open the page on generated scenes, read its answers
 // back, and compare them with parking the truck on each mark in turn.
 import test_tabs { BrowserTab, css }
-import ./reading { open_on, painted, place_of, readout, text_of }
+import ./helpers/acting { open_on }
+import ./helpers/reading { painted, place_of, readout, text_of }
 import ./rules/aiming { Branch, solve }
 import ./rules/obstacles { Obstacle }
 import ./rules/parking { parked_at }

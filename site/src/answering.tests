@@ -1,20 +1,14 @@
 // Answering a test's questions. The figures are the ticket's.
-import test_tabs { BrowserTab, css, open_blank_tab, open_tab, wait }
-import ./reading {
-  drag, open_on, place_of, point_at, pull, question, readout, shoot, text_of, times_close_enough,
-  upshots,
+import test_tabs { BrowserTab, css, open_tab, wait }
+import ./helpers/acting { drag, open_on_phone, point_at, pull, shoot, start_test_on }
+import ./helpers/reading {
+  drawn, drawn_end, place_of, question, readout, text_of, times_close_enough, upshots,
 }
+import ./rules/fine { Place }
 import ./rules/obstacles { Obstacle }
 import ./rules/samples { lesson, sample }
-import ./rules/scene { Scene }
 
 with test_tabs
-
-fn start_on(scene: Scene) -> BrowserTab {
-  tab = open_on(scene)
-  tab.click("Test me")
-  tab
-}
 
 fn nozzle_turn(tab: BrowserTab) -> Text? {
   (try tab.attribute(css(".nozzle"), "transform")).cut_last(' ').1
@@ -41,15 +35,15 @@ test "two misses and a hit score 1, and then the traces and the answers are on s
 }
 
 test "a trace runs from the nozzle to where the water stops" {
-  tab = start_on(lesson(:headwind))
+  tab = start_test_on(lesson(:headwind))
   shoot(tab, "12")
-  points = tab.attribute(css(".shot polyline"), "points") else ""
-  expect points.starts_with("150,-40 ") and points.ends_with(",0")
-  expect (points.cut_last(' ').1?.cut(',').0.to_float() else 0.0).is_near(550.0, 1.0)
+  expect drawn(tab, ".shot polyline")[0] == Place { x: 15.0, y: 4.0 }
+  end = drawn_end(tab, ".shot polyline")
+  expect end.x.is_near(55.0, 0.1) and end.y == 0.0
 }
 
 test "a tilt that's past a limit or isn't in tenths costs nothing" {
-  tab = start_on(lesson(:cooling))
+  tab = start_test_on(lesson(:cooling))
   for tilt in ["70.1", "-15.1", "60.05", ""] { shoot(tab, tilt) }
   expect upshots(tab).is_empty() and question(tab)[3] == "128 s of water left"
   for tilt in ["60", "62", "64"] { shoot(tab, tilt) }
@@ -57,7 +51,7 @@ test "a tilt that's past a limit or isn't in tenths costs nothing" {
 }
 
 test "the field and the slider both turn the nozzle, and follow each other" {
-  tab = start_on(lesson(:headwind))
+  tab = start_test_on(lesson(:headwind))
   tab.type("Tilt (°)", "-12.5")
   expect nozzle_turn(tab) == "rotate(12.5)" and tab.value("Tilt") == "-125"
   tab.type("Tilt", "177")
@@ -67,7 +61,7 @@ test "the field and the slider both turn the nozzle, and follow each other" {
 }
 
 test "a truck that faces left has its winds reckoned from its own side" {
-  tab = start_on(sample(110, wind: -30))
+  tab = start_test_on(sample(110, wind: -30))
   shoot(tab, "9.5")
   expect upshots(tab) == ["Hit."] and question(tab)[1] == "30 kt tailwind (15.4 m/s)"
   tab.click("Next question")
@@ -83,7 +77,7 @@ fn score_rows(tab: BrowserTab) -> List<Text> {
 test "the test is over once there's too little water for a shot" {
   var scene = lesson(:headwind)
   scene.truck.tank = 1399
-  tab = start_on(scene)
+  tab = start_test_on(scene)
   expect question(tab)[3] == "29 s of water left" and tab.is_visible("Shoot")
   for tilt in ["10", "12"] { shoot(tab, tilt) }
   expect text_of(tab, "points") == "0 points" and not tab.is_visible("Shoot")
@@ -107,7 +101,7 @@ const call = "Can't reach from here"
 
 test "shots, calls and parking add up to the total" {
   set_time_limit(120s)
-  tab = start_on(lesson(:headwind))
+  tab = start_test_on(lesson(:headwind))
   for tilt in ["0", "12", "18"] { shoot(tab, tilt) }
   tab.click("Next question")
   shoot(tab, "30")
@@ -152,7 +146,7 @@ test "shots, calls and parking add up to the total" {
 
 test "where the point is just out of reach, a shot and the call both score 3" {
   set_time_limit(120s)
-  tab = start_on(lesson(:lob))
+  tab = start_test_on(lesson(:lob))
   for _ in 0..3 {
     for tilt in ["0", "1", "2"] { shoot(tab, tilt) }
     tab.click("Next question")
@@ -175,7 +169,7 @@ test "where the point is just out of reach, a shot and the call both score 3" {
 
 test "with nowhere to park, each call scores 3 at once" {
   set_time_limit(120s)
-  tab = start_on(sample(15, obstacles: [Obstacle { kind: :container, at: 60 }]))
+  tab = start_test_on(sample(15, obstacles: [Obstacle { kind: :container, at: 60 }]))
   for number in 1..=5 {
     tab.click(call)
     expect text_of(tab, "points") == "3 points"
@@ -186,7 +180,7 @@ test "with nowhere to park, each call scores 3 at once" {
 }
 
 test "a drag of the truck can be called off, and ends when it's parked" {
-  tab = start_on(lesson(:upwind))
+  tab = start_test_on(lesson(:upwind))
   tab.click(call)
   pull(tab, (7.0, 2.0), (17.0, 2.0))
   expect place_of(tab, "Truck") == "22"
@@ -205,7 +199,7 @@ test "a drag of the truck can be called off, and ends when it's parked" {
 }
 
 test "a double click or a held key takes one step" {
-  tab = start_on(lesson(:upwind))
+  tab = start_test_on(lesson(:upwind))
   tab.double_click("Shoot")
   expect upshots(tab).size == 1
   tab.focus("Tilt (°)")
@@ -252,10 +246,7 @@ test "the keyboard alone takes a test, and the focus follows each step" {
 
 test "on a phone a test fits, each question starts in view, and a finger parks the truck" {
   set_time_limit(120s)
-  tab = open_blank_tab()
-  tab.add_touch_screen()
-  tab.resize(390, 800)
-  tab.visit("/")
+  tab = open_on_phone(390, 800)
   for label in ["Test me", call] { tab.tap(label) }
   tab.scroll_by(css("#stage"), 400.0, 0.0)
   for label in ["Next question", call] {
@@ -281,7 +272,7 @@ test "on a phone the score keeps each speed on one line" {
   set_time_limit(120s)
   var scene = lesson(:headwind)
   scene.truck.tank = 467
-  tab = start_on(scene)
+  tab = start_test_on(scene)
   tab.resize(390, 800)
   for label in ["Shoot", "See the score"] { tab.click(label) }
   expect tab.texts(css("#score .speed"))
@@ -294,5 +285,5 @@ test "on a phone the score keeps each speed on one line" {
 
 test "random use of a test never breaks the page" {
   set_time_limit(120s)
-  start_on(lesson(:upwind)).run_random_steps(40)
+  start_test_on(lesson(:upwind)).run_random_steps(40)
 }

@@ -1,6 +1,7 @@
 // The tilts and distances in the page tests come from a separate, finer simulation.
 import test_tabs { css, open_blank_tab, open_tab, wait }
-import ./reading { number_in, open_on, readout, text_of }
+import ./helpers/acting { open_on }
+import ./helpers/reading { number_in, readout, text_of }
 import ./rules/flight { Model }
 import ./rules/samples { sample }
 

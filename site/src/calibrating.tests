@@ -1,5 +1,5 @@
 import test_tabs { BrowserTab, css, open_tab }
-import ./reading { number_in, readout, text_of }
+import ./helpers/reading { number_in, readout, text_of }
 
 with test_tabs
 

@@ -1,6 +1,7 @@
 // These read the picture back. Its units are tenths of a meter, and up is negative.
 import test_tabs { BrowserTab, css, open_tab }
-import ./reading { number_in, open_on, shoot }
+import ./helpers/acting { open_on, shoot }
+import ./helpers/reading { band_on_ground, number_in }
 import ./rules/samples { sample }
 import ./rules/units { Meters }
 
@@ -25,12 +26,9 @@ test "obstacles are drawn where the rules have them" {
 
 test "a band meets the ground as far to each side as its readout says" {
   tab = open_tab("/")
-  corners = tab.attribute(css(".branch-high .band"), "points") else ""
-  grounded = corners.split(' ').list().filter_map(corner => corner.strip_suffix(",0")?.to_float())
 
   // There's a corner for each knot, from 4 ahead to 4 behind.
-  expect grounded.map(x => x.round())
-    == [546.0, 559.0, 573.0, 587.0, 600.0, 614.0, 627.0, 640.0, 654.0]
+  expect band_on_ground(tab, "high") == [54.6, 55.9, 57.3, 58.7, 60.0, 61.4, 62.7, 64.0, 65.4]
 }
 
 test "stronger gusts dim a parking lane without shortening it" {

@@ -1,6 +1,7 @@
 // What a test hides, and how it leaves the drill alone.
 import test_tabs { BrowserTab, css, open_tab, wait }
-import ./reading { drag, open_on, place_of, point_at, pull, question, shoot, text_of }
+import ./helpers/acting { drag, enter, open_on, point_at, pull, shoot }
+import ./helpers/reading { place_of, question, text_of }
 import ./rules/flight { Model }
 import ./rules/parking { parked_at }
 import ./rules/samples { lesson }
@@ -72,8 +73,7 @@ test "a test can't start with too little water or no room, and the page says why
   expect tab.is_disabled("Test me")
   expect text_of(tab, "test-note") == "A test needs at least 10 s of water in the tank."
   tab.click("Truck setup")
-  tab.type(css("#tank"), "467")
-  tab.press("enter")
+  enter(tab, "Water in the tank (L)", "467")
   tab.click("Test me")
   expect question(tab)[3] == "10 s of water left"
   tab.click("Leave the test")

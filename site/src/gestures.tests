@@ -1,5 +1,7 @@
 import test_tabs { css, open_tab }
-import ./reading { drag, place_of, point_at, pull, readout, text_of }
+import ./helpers/acting { drag, point_at, pull }
+import ./helpers/reading { drawn, drawn_end, place_of, readout, text_of }
+import ./rules/fine { Place }
 
 with test_tabs
 
@@ -8,10 +10,9 @@ test "the truck moves by as much as it's dragged, and the arcs follow" {
   tab.type("Wind", "0")
   drag(tab, (9.0, 2.0), (4.0, 9.0))
   expect tab.texts(css(".tilt")) == ["16.6°", "59.6°"]
-  points = tab.attribute(css(".branch-high .arc"), "points") else ""
-  expect points.starts_with("100,-40 ")
-  (x, y) = (points.cut_last(' ').1 else "").cut(',')
-  expect (x.to_float() else 0.0).is_near(600.0, 0.2) and (y?.to_float() else 9.0).is_near(0.0, 0.2)
+  expect drawn(tab, ".branch-high .arc")[0] == Place { x: 10.0, y: 4.0 }
+  end = drawn_end(tab, ".branch-high .arc")
+  expect end.x.is_near(60.0, 0.02) and end.y.is_near(0.0, 0.02)
 }
 
 test "a fuselage that's dragged into the way blocks the low arc" {

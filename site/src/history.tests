@@ -1,5 +1,6 @@
 import test_tabs { css, open_tab, wait }
-import ./reading { drag, place_of, point_at, pull, text_of }
+import ./helpers/acting { drag, point_at, pull }
+import ./helpers/reading { place_of, text_of }
 
 with test_tabs
 

@@ -1,8 +1,7 @@
 // Holding a tilt. The figures are the ticket's.
-import test_tabs { BrowserTab, css, open_blank_tab, open_tab, wait }
-import ./reading {
-  drag, open_on, painted, point_at, pull, readout, save, shoot, text_of, times_close_enough,
-}
+import test_tabs { BrowserTab, css, open_tab, wait }
+import ./helpers/acting { drag, enter, open_on, open_on_phone, point_at, pull, save, shoot }
+import ./helpers/reading { drawn, drawn_end, painted, readout, text_of, times_close_enough }
 import ./rules/fine { Place, cut_inside, depth_in, launch }
 import ./rules/obstacles { Obstacle }
 import ./rules/samples { lesson }
@@ -13,24 +12,9 @@ import ./wording
 
 with test_tabs
 
+const stream = ".held-stream polyline"
+
 fn line(tab: BrowserTab) -> Text { text_of(tab, "held") }
-
-fn set_wind(tab: BrowserTab, knots: Int) {
-  tab.type("Wind", "{knots}")
-  tab.press("enter")
-}
-
-// The held stream as it's drawn, in meters.
-fn drawn(tab: BrowserTab) -> List<Place> {
-  points = tab.attribute(css(".held-stream polyline"), "points") else ""
-  points.split(' ').list().map(point => {
-    (x, y) = point.cut(',')
-    (some(along), some(down)) = (x.to_float(), y?.to_float()) else panic("a point has two numbers")
-    Place { x: along / 10.0, y: -down / 10.0 }
-  })
-}
-
-fn drawn_end(tab: BrowserTab) -> Place { drawn(tab).last() else panic("a stream is never empty") }
 
 fn expect_nothing_held(tab: BrowserTab) {
   expect tab.count(css(".held-stream, #held")) == 0 and not tab.is_visible("Let go")
@@ -40,22 +24,22 @@ test "a held tilt falls short or goes long as the wind changes, until another re
   set_time_limit(120s)
   tab = open_tab("/")
   expect_nothing_held(tab)
-  set_wind(tab, 0)
+  enter(tab, "Wind", "0")
   tab.click("Hold the low arc")
   expect line(tab) == "Held at 12.4°: Hit." and tab.is_visible("Let go")
-  set_wind(tab, -10)
-  expect line(tab) == "Held at 12.4°: 4.6 m short." and drawn_end(tab).x.is_near(55.4, 0.1)
+  enter(tab, "Wind", "-10")
+  expect line(tab) == "Held at 12.4°: 4.6 m short." and drawn_end(tab, stream).x.is_near(55.4, 0.1)
   expect tab.texts(css(".tilt")) == ["17.7°", "49.2°"] and tab.count(css(".band")) == 2
-  set_wind(tab, -18)
+  enter(tab, "Wind", "-18")
   expect line(tab) == "Held at 12.4°: 8.4 m short." and tab.count(css(".band")) == 0
   expect text_of(tab, "verdict") == "Unreachable from here"
   expect not tab.is_visible("Hold the low arc")
-  set_wind(tab, 6)
+  enter(tab, "Wind", "6")
   expect line(tab) == "Held at 12.4°: 2.6 m long."
 
-  set_wind(tab, 0)
+  enter(tab, "Wind", "0")
   tab.click("Hold the high arc")
-  set_wind(tab, -10)
+  enter(tab, "Wind", "-10")
   expect line(tab) == "Held at 64.0°: 14.0 m short." and tab.count(css(".held-stream")) == 1
 }
 
@@ -63,19 +47,20 @@ test "a held stream follows a drag before it's put down, and goes back with Esca
   tab = open_tab("/")
   tab.click("Hold the low arc")
   pull(tab, (10.0, 2.0), (5.0, 2.0))
-  expect line(tab) == "Held at 17.7°: 5.0 m short." and drawn(tab)[0] == Place { x: 10.0, y: 4.0 }
+  expect line(tab) == "Held at 17.7°: 5.0 m short."
+    and drawn(tab, stream)[0] == Place { x: 10.0, y: 4.0 }
   point_at(tab, 20.0, 2.0)
   expect line(tab) == "Held at 17.7°: Stopped by the fuselage."
-  expect depth_in(Obstacle { kind: :fuselage, at: 70 }, drawn_end(tab)).abs() <= 0.05
+  expect depth_in(Obstacle { kind: :fuselage, at: 70 }, drawn_end(tab, stream)).abs() <= 0.05
   tab.press("escape")
-  expect line(tab) == "Held at 17.7°: Hit." and drawn(tab)[0].x == 15.0
+  expect line(tab) == "Held at 17.7°: Hit." and drawn(tab, stream)[0].x == 15.0
 }
 
 test "a held tilt lasts through Undo and Redo, but not a lesson or a reload" {
   set_time_limit(120s)
   tab = open_on(lesson(:lob))
   tab.click("Hold the high arc")
-  set_wind(tab, 8)
+  enter(tab, "Wind", "8")
   expect line(tab) == "Held at 63.2°: 10.5 m long."
   tab.click("Undo")
   expect line(tab) == "Held at 63.2°: Hit."
@@ -85,7 +70,7 @@ test "a held tilt lasts through Undo and Redo, but not a lesson or a reload" {
   tab.click("Cool the skin")
   expect_nothing_held(tab)
   tab.click("Hold the high arc")
-  set_wind(tab, 0)
+  enter(tab, "Wind", "0")
   expect line(tab) == "Held at 63.9°: Missed by 6.9 m."
   tab.reload()
   expect_nothing_held(tab)
@@ -119,13 +104,8 @@ test "holding and letting go use no water, save nothing and leave a spray runnin
 fn expect_true_of(tab: BrowserTab, scene: Scene, tilt: Degrees) {
   expect line(tab) == wording.held_shot(shots.shoot(scene, tilt))
   trace = cut_inside(launch(scene, F64(tilt)).trace(), scene.layout.obstacles, 0.0)
-  expect drawn(tab)[0].distance_to(trace[0]) <= 0.01
-  expect drawn_end(tab).distance_to(trace[trace.size - 1]) <= 0.1
-}
-
-fn enter(tab: BrowserTab, label: Str, text: Str) {
-  tab.type(label, text)
-  tab.press("enter")
+  expect drawn(tab, stream)[0].distance_to(trace[0]) <= 0.01
+  expect drawn_end(tab, stream).distance_to(trace[trace.size - 1]) <= 0.1
 }
 
 test "a held stream stays true as the model, the truck and the pieces change, here or elsewhere" {
@@ -205,7 +185,7 @@ test "the drill and its answers are the same with a tilt held as without" {
   (tab, plain) = (open_tab("/"), open_tab("/", browser: "plain"))
   for it in [tab, plain] { it.click("Get upwind") }
   for knots in [-14, -15, -22, 5] {
-    for it in [tab, plain] { set_wind(it, knots) }
+    for it in [tab, plain] { enter(it, "Wind", "{knots}") }
     if knots == -14 { tab.click("Hold the low arc") }
     expect line(tab) != "" and answers_on(tab) == answers_on(plain)
   }
@@ -243,13 +223,13 @@ test "a held tilt lasts through a test, but is on show only once a question is f
 test "a held stream that hits an unreachable point is said to be close enough" {
   set_time_limit(120s)
   tab = open_on(lesson(:upwind))
-  set_wind(tab, -14)
+  enter(tab, "Wind", "-14")
   tab.click("Hold the low arc")
   expect line(tab) == "Held at 26.6°: Hit." and times_close_enough(tab) == 0
-  set_wind(tab, -15)
+  enter(tab, "Wind", "-15")
   expect line(tab) == "Held at 26.6°: Hit." and text_of(tab, "verdict") == "Unreachable from here"
   expect times_close_enough(tab) == 1
-  set_wind(tab, -22)
+  enter(tab, "Wind", "-22")
   expect line(tab) == "Held at 26.6°: Stopped by the small fuselage."
   expect times_close_enough(tab) == 0
 }
@@ -302,9 +282,9 @@ test "the notes beside the held line give the true reasons, in every mix of them
 test "a finished question says close enough once, whether or not a shot hit as well" {
   set_time_limit(120s)
   tab = open_on(lesson(:upwind))
-  set_wind(tab, -14)
+  enter(tab, "Wind", "-14")
   tab.click("Hold the low arc")
-  set_wind(tab, -15)
+  enter(tab, "Wind", "-15")
   tab.click("Test me")
   for tilt in ["0", "1", each("2", "26.6")] {
     expect times_close_enough(tab) == 0
@@ -329,11 +309,11 @@ test "at 1280 by 800, the picture, the wind slider and the line fit, and holding
   set_time_limit(120s)
   tab = open_on(lesson(:upwind))
   tab.resize(1280, 800)
-  set_wind(tab, -14)
+  enter(tab, "Wind", "-14")
   before = (tab.bounding_box(css("#ground")), tab.bounding_box("Wind"))
   tab.click("Hold the low arc")
   for knots in [-14, -15, -22] {
-    set_wind(tab, knots)
+    enter(tab, "Wind", "{knots}")
     expect (tab.bounding_box(css("#ground")), tab.bounding_box("Wind")) == before
     for box in [before.0, before.1, tab.bounding_box(css(".holding"))] {
       expect box.y >= 0.0 and box.y + box.height <= 800.0
@@ -343,14 +323,11 @@ test "at 1280 by 800, the picture, the wind slider and the line fit, and holding
 
 test "on a phone a finger holds and lets go, and the longest line fits" {
   set_time_limit(120s)
-  tab = open_blank_tab()
-  tab.add_touch_screen()
-  tab.resize(each(320, 390), 800)
-  tab.visit("/")
+  tab = open_on_phone(each(320, 390), 800)
   tab.tap("Get upwind")
-  set_wind(tab, -14)
+  enter(tab, "Wind", "-14")
   tab.tap("Hold the low arc")
-  set_wind(tab, -22)
+  enter(tab, "Wind", "-22")
   expect line(tab) == "Held at 26.6°: Stopped by the small fuselage."
   expect not tab.overflows_horizontally(css("html"))
   tab.tap("Let go")

@@ -1,6 +1,7 @@
 // Double clicks and double taps.
 import test_tabs { BrowserTab, css, open_tab, wait }
-import ./reading { open_on_phone, question, text_of }
+import ./helpers/acting { open_on_phone }
+import ./helpers/reading { question, text_of }
 
 with test_tabs
 

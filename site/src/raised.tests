@@ -1,6 +1,7 @@
 // What the page says of water that goes on past a landing point above the ground.
 import test_tabs { BrowserTab, css, open_tab }
-import ./reading { open_on, painted, readout, shoot, text_of, upshots }
+import ./helpers/acting { open_on, shoot }
+import ./helpers/reading { band_on_ground, painted, readout, text_of, upshots }
 import ./rules/flight { Model }
 import ./rules/obstacles { Obstacle }
 import ./rules/samples { sample }
@@ -74,13 +75,8 @@ test "in stronger gusts, the band on the skin reaches the ground on both sides o
     "In gusts, it passes within 6.8 m, and lands 5.0 m short to 10.3 m long.",
   ]
 
-  grounded = List
-    .filled_by(tab.count(css(".branch-high .band")), i => ".branch-high .band:nth-of-type({i + 1})")
-    .filter_map(band => tab.attribute(css(band), "points"))
-    .flat_map(
-      corners => corners.split(' ').list().filter_map(it => it.strip_suffix(",0")?.to_float())
-    )
-  expect grounded.min()?.round() == 591.0 and grounded.max()?.round() == 744.0
+  grounded = band_on_ground(tab, "high")
+  expect grounded.min() == 59.1 and grounded.max() == 74.4
 }
 
 fn near_fence(aim: Aim) -> Scene {

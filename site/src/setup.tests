@@ -1,19 +1,16 @@
-import test_tabs { BrowserTab, css, open_tab }
-import ./reading { number_in, place_of, readout, text_of }
+import test_tabs { css, open_tab }
+import ./helpers/acting { enter }
+import ./helpers/reading { drawn, number_in, place_of, readout, text_of }
+import ./rules/fine { Place }
 
 with test_tabs
-
-fn enter(tab: BrowserTab, id: Str, text: Str) {
-  tab.type(css("#{id}"), text)
-  tab.press("enter")
-}
 
 test "the water time follows the tank and the flow, and is rounded down" {
   tab = open_tab("/")
   tab.click("Truck setup")
-  enter(tab, "flow", "3000")
+  enter(tab, "Flow (L/min)", "3000")
   expect readout(tab, "water")[0] == "120 s"
-  enter(tab, "tank", "5999")
+  enter(tab, "Water in the tank (L)", "5999")
   expect readout(tab, "water")[0] == "119 s"
 }
 
@@ -21,7 +18,7 @@ test "a flow that makes no sense changes nothing" {
   tab = open_tab("/")
   tab.click("Truck setup")
   for text in ["0", "", "lots", "-5"] {
-    enter(tab, "flow", text)
+    enter(tab, "Flow (L/min)", text)
     expect readout(tab, "water")[0] == "128 s"
   }
 }
@@ -30,7 +27,7 @@ test "tighter tilt limits withdraw the arcs, and the parking with them" {
   tab = open_tab("/")
   expect readout(tab, "parking") == ["25–50 m to its left.", "50–60 m to its right."]
   tab.click("Truck setup")
-  enter(tab, "highest-tilt", "45")
+  enter(tab, "Highest tilt (°)", "45")
   expect readout(tab, "arc-high") == ["Too steep", "It needs 49.2°, and the nozzle stops at 45.0°."]
 
   // At 45° the stream goes over 47 m, which leaves the high arc only the marks from 10 to 12.
@@ -38,16 +35,16 @@ test "tighter tilt limits withdraw the arcs, and the parking with them" {
   expect number_in(tab, ".branch-high .clear", "width") == 30.0
   expect number_in(tab, ".branch-low .clear", "width") == 260.0
 
-  enter(tab, "highest-tilt", "0")
-  enter(tab, "lowest-tilt", "0")
+  enter(tab, "Highest tilt (°)", "0")
+  enter(tab, "Lowest tilt (°)", "0")
   expect readout(tab, "parking") == ["It can't be reached from anywhere on this ground."]
 }
 
 test "the stream starts at the nozzle's height" {
   tab = open_tab("/")
   tab.click("Truck setup")
-  enter(tab, "nozzle-height", "12.5")
-  expect tab.attribute(css(".branch-low .arc"), "points")?.starts_with("150,-125 ") == true
+  enter(tab, "Nozzle height (m)", "12.5")
+  expect drawn(tab, ".branch-low .arc")[0] == Place { x: 15.0, y: 12.5 }
 }
 
 test "new obstacles stand apart in the stream's way, and all can be removed" {

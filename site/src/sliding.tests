@@ -1,6 +1,7 @@
 // What sets a slider, and what leaves it alone.
 import test_tabs { BrowserTab, css, open_tab, wait }
-import ./reading { open_on_phone, question, readout, text_of }
+import ./helpers/acting { open_on_phone }
+import ./helpers/reading { question, readout, text_of }
 
 with test_tabs
 

@@ -1,5 +1,6 @@
 import test_tabs { BrowserTab, css, open_tab, wait }
-import ./reading { drag, pull, text_of }
+import ./helpers/acting { drag, enter, pull }
+import ./helpers/reading { text_of }
 
 with test_tabs
 
@@ -99,8 +100,7 @@ fn make(change: Change, tab: BrowserTab) {
     :nudge => tab.press_in("Fire", "left")
     :entry => {
       tab.click("Truck setup")
-      tab.type(css("#tank"), "5000")
-      tab.press("enter")
+      enter(tab, "Water in the tank (L)", "5000")
       tab.click("Fit the model")
     }
     :add_throw => {
@@ -154,11 +154,7 @@ test "whatever leaves the drill as it is leaves a spray running" {
   tab = open_slow_tab()
   tab.click("Spray the high arc")
   for label in ["Obstacles", "Into the wind", "Truck setup"] { tab.click(label) }
-  for text in ["lots", "6000"] {
-    tab.type(css("#tank"), text)
-    tab.press("enter")
-  }
-
+  for text in ["lots", "6000"] { enter(tab, "Water in the tank (L)", text) }
   drag(tab, (10.0, 2.0), (10.1, 2.0))
   for key in ["up", "escape", "ctrl+z"] { tab.press_in("Truck", key) }
   _ = open_tab("/")

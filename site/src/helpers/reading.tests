@@ -1,27 +1,6 @@
-// Helpers for the page tests.
-import json
-import test_tabs { BrowserTab, css, open_blank_tab, open_tab }
-import ./rules/scene { Scene }
-
-// The page hears this as a change from another tab.
-pub fn save(tab: BrowserTab, scene: Scene) {
-  tab.store(:local, "drill", "\{\"scene\":{json.encode(scene)},\"throws\":[]\}")
-}
-
-pub fn open_on(scene: Scene) -> BrowserTab {
-  tab = open_tab("/")
-  save(tab, scene)
-  tab.reload()
-  tab
-}
-
-pub fn open_on_phone(width: Int, height: Int, browser: Str = "tab") -> BrowserTab {
-  tab = open_blank_tab(browser: browser)
-  tab.add_touch_screen()
-  tab.resize(width, height)
-  tab.visit("/")
-  tab
-}
+// The page tests' helpers for reading the page back. None of them changes it.
+import test_tabs { BrowserTab, css }
+import ../rules/fine { Place }
 
 // A readout's figure, followed by its sentences.
 pub fn readout(tab: BrowserTab, id: Str) -> List<Text> { tab.texts(css("#{id} strong, #{id} p")) }
@@ -31,6 +10,30 @@ pub fn text_of(tab: BrowserTab, id: Str) -> Text { tab.texts(css("#{id}")).join(
 // A number from the one element that matches.
 pub fn number_in(tab: BrowserTab, selector: Str, name: Str) -> F64? {
   (try tab.attribute(css(selector), name)).to_float()
+}
+
+// The points of the one line or outline that matches, in meters.
+pub fn drawn(tab: BrowserTab, selector: Str) -> List<Place> {
+  points = tab.attribute(css(selector), "points") else panic("a drawing has points")
+  points.split(' ').list().map(point => {
+    (x, y) = point.cut(',')
+    (some(along), some(down)) = (x.to_float(), y?.to_float()) else panic("a point has two numbers")
+    Place { x: along / 10.0, y: -down / 10.0 }
+  })
+}
+
+pub fn drawn_end(tab: BrowserTab, selector: Str) -> Place {
+  drawn(tab, selector).last() else panic("a drawing is never empty")
+}
+
+// Where an arc's band has its corners on the ground, to a tenth of a meter.
+pub fn band_on_ground(tab: BrowserTab, branch: Str) -> List<F64> {
+  band = ".branch-{branch} .band"
+  List
+    .filled_by(tab.count(css(band)), i => "{band}:nth-of-type({i + 1})")
+    .flat_map(outline => drawn(tab, outline))
+    .filter(corner => corner.y == 0.0)
+    .map(corner => corner.x.round_to(1))
 }
 
 // The class of the topmost strip on each mark, or "" if there's none.
@@ -51,23 +54,6 @@ pub fn painted(tab: BrowserTab, group: Str) -> List<Text> {
   classes
 }
 
-// Points at a place on the training ground, given in meters.
-pub fn point_at(tab: BrowserTab, x: F64, y: F64) {
-  tab.point_at(css("#ground"), x * 10.0, y * -10.0)
-}
-
-// Starts a drag, and leaves the button down.
-pub fn pull(tab: BrowserTab, from: (F64, F64), to: (F64, F64)) {
-  point_at(tab, from.0, from.1)
-  tab.pointer_down()
-  point_at(tab, to.0, to.1)
-}
-
-pub fn drag(tab: BrowserTab, from: (F64, F64), to: (F64, F64)) {
-  pull(tab, from, to)
-  tab.pointer_up()
-}
-
 pub fn place_of(tab: BrowserTab, piece: Str) -> Text? {
   tab.attribute(css("[aria-label='{piece}']"), "aria-valuenow")
 }
@@ -82,9 +68,4 @@ pub fn upshots(tab: BrowserTab) -> List<Text> { tab.texts(css("#tries b")) }
 pub fn times_close_enough(tab: BrowserTab) -> Int {
   sentence = "Close enough for a hit, though no arc reaches the exact point."
   tab.screen().split_text(sentence).list().size - 1
-}
-
-pub fn shoot(tab: BrowserTab, tilt: Str) {
-  tab.type("Tilt (°)", tilt)
-  tab.click("Shoot")
 }
