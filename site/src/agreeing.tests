@@ -4,9 +4,8 @@ import test_tabs { BrowserTab, css }
 import ./helpers/acting { open_on }
 import ./helpers/reading { painted, place_of, readout, text_of }
 import ./rules/aiming { Branch, solve }
-import ./rules/obstacles { Obstacle }
 import ./rules/parking { parked_at }
-import ./rules/samples { busy_scene, sample }
+import ./rules/samples { busy_scene }
 import ./rules/scene { Aim, Scene }
 import ./rules/strikes { first_strike }
 
@@ -93,19 +92,4 @@ test "the page's arcs and parking are those that the rules give, and follow the 
   tab.type("Wind", "{scene.weather.wind}")
   expect_true_arcs(tab, scene)
   expect_true_parking(tab, scene)
-}
-
-test "the page keeps its warning of the tower as the gusts grow" {
-  var scene = sample(9, wind: -22, gust: 1, obstacles: [Obstacle { kind: :tower, at: 30 }])
-  scene.layout.aim = Aim { x: 24, y: 2 }
-  tab = open_on(scene)
-  expect readout(tab, "arc-high").size == 3 and painted(tab, ".lanes .branch-high")[9] == "clear"
-  for gust in [5, 10, 15] {
-    tab.type("Gusts", "{gust}")
-    expect readout(tab, "arc-high").last() == "A gust can put it on the drill tower."
-    expect painted(tab, ".lanes .branch-high")[9] == "gusty"
-  }
-
-  // The streams that stop on the tower are drawn apart from those that land on either side of it.
-  expect tab.count(css(".branch-high .band")) == 3
 }

@@ -1,4 +1,4 @@
-// Answering a test's questions. The figures are the ticket's.
+// Answering a test's questions, by shots, calls and parking, and the score that they earn.
 import test_tabs { BrowserTab, css, open_tab, wait }
 import ./helpers/acting { drag, open_on_phone, point_at, pull, shoot, start_test_on }
 import ./helpers/reading {
@@ -167,6 +167,35 @@ test "where the point is just out of reach, a shot and the call both score 3" {
   expect text_of(tab, "points") == "3 points"
 }
 
+test "parking where the only arc has a warning scores 3, and leaving puts the truck back" {
+  var scene = lesson(:lob)
+  scene.truck.highest_tilt = 45
+  tab = start_test_on(scene)
+  expect text_of(tab, "tilt-note").starts_with("From -15.0° to 45.0°, in tenths.")
+  tab.click(call)
+  drag(tab, (11.0, 2.0), (-3.0, 2.0))
+  tab.click("Park here")
+  expect place_of(tab, "Truck") == "2" and text_of(tab, "points") == "3 points"
+  expect upshots(tab) == ["Right, and an arc reaches from where you parked."]
+  expect readout(tab, "arc-low")[0] == "30.0°"
+  expect readout(tab, "arc-low").last() == "A gust can put it on the fuselage."
+  tab.click("Leave the test")
+  expect place_of(tab, "Truck") == "16"
+}
+
+test "a container on the fire blocks both arcs from everywhere, and the call says so" {
+  tab = open_tab("/")
+  drag(tab, (38.0, 1.0), (60.0, 1.0))
+  for id in ["arc-low", "arc-high"] {
+    expect readout(tab, id) == ["Blocked", "The container is in the way."]
+  }
+
+  expect readout(tab, "parking") == ["It can't be reached from anywhere on this ground."]
+  for label in ["Test me", call] { tab.click(label) }
+  expect upshots(tab) == ["Right, and there's nowhere to park that would do."]
+  expect text_of(tab, "points") == "3 points"
+}
+
 test "with nowhere to park, each call scores 3 at once" {
   set_time_limit(120s)
   tab = start_test_on(sample(15, obstacles: [Obstacle { kind: :container, at: 60 }]))
@@ -196,21 +225,6 @@ test "a drag of the truck can be called off, and ends when it's parked" {
   for label in ["Next question", call] { tab.click(label) }
   point_at(tab, 30.0, 2.0)
   expect place_of(tab, "Truck") == "12"
-}
-
-test "a double click or a held key takes one step" {
-  tab = start_test_on(lesson(:upwind))
-  tab.double_click("Shoot")
-  expect upshots(tab).size == 1
-  tab.focus("Tilt (°)")
-  tab.key_down("enter")
-  tab.key_repeat("enter")
-  tab.key_up("enter")
-  expect upshots(tab).size == 2
-
-  tab.click(call)
-  tab.double_click("Park here")
-  expect question(tab)[0] == "Question 1 of 5" and text_of(tab, "points") == "0 points"
 }
 
 fn press_all(tab: BrowserTab, keys: Str) {

@@ -1,7 +1,8 @@
-// The tilts and distances in the page tests come from a separate, finer simulation.
+// The page's answers, in words and figures. The tilts and distances in the page tests come from a
+// separate, finer simulation.
 import test_tabs { css, open_blank_tab, open_tab, wait }
-import ./helpers/acting { open_on }
-import ./helpers/reading { number_in, readout, text_of }
+import ./helpers/acting { drag, open_on }
+import ./helpers/reading { number_in, place_of, readout, text_of }
 import ./rules/flight { Model }
 import ./rules/samples { sample }
 
@@ -34,6 +35,23 @@ test "the readouts give each arc, the longest throw and the water" {
   ]
 }
 
+test "a truck that's too near has a reason for each arc, and so does one with no room" {
+  tab = open_tab("/")
+  tab.type("Wind", "0")
+  drag(tab, (10.0, 2.0), (47.0, 2.0))
+  expect place_of(tab, "Truck") == "52" and text_of(tab, "verdict") == "Unreachable from here"
+  expect readout(tab, "arc-low")
+    == ["Too close", "It needs -24.5°, and the nozzle stops at -15.0°."]
+  expect readout(tab, "arc-high") == ["Too steep", "It needs 86.1°, and the nozzle stops at 70.0°."]
+  expect readout(tab, "reach") == ["61.5 m", "The same as in still air."]
+
+  drag(tab, (47.0, 2.0), (35.0, 2.0))
+  expect place_of(tab, "Truck") == "40"
+  for id in ["arc-low", "arc-high"] {
+    expect readout(tab, id) == ["No room", "The truck is parked on the fire or an obstacle."]
+  }
+}
+
 test "a target that's out of range is labeled in the picture and in words" {
   tab = open_tab("/")
   expect not tab.is_visible("Unreachable")
@@ -58,12 +76,6 @@ test "strong gusts bring a warning, and no gusts bring no spread" {
   expect readout(tab, "arc-high").last() == "A gust can put it on the fuselage."
   tab.type("Gusts", "0")
   expect readout(tab, "arc-high") == ["49.2°", "Peaks at 25 m."]
-}
-
-test "the tape runs from the nozzle to the longest throw, and on to the one in still air" {
-  tab = open_tab("/")
-  expect tab.attribute(css(".tape"), "d") == "M150 20H655m0-6v12"
-  expect tab.attribute(css(".still"), "d") == "M655 20H765m0-6v12"
 }
 
 test "there's no longest throw when the wind blows all the water back" {

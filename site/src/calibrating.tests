@@ -1,3 +1,4 @@
+// Entering measured throws, and fitting the model to them.
 import test_tabs { BrowserTab, css, open_tab }
 import ./helpers/reading { number_in, readout, text_of }
 
@@ -34,6 +35,25 @@ test "an instructor replaces the throws, and the fit changes the reach" {
   tab.click("Fit to the throws")
   expect text_of(tab, "speed") == "28.0 m/s" and text_of(tab, "drag") == "2.00% a meter"
   expect readout(tab, "reach")[0] == "32.5 m"
+}
+
+test "the note on made-up throws goes with the last of them, and wild throws bring a warning" {
+  made_up = "The page comes with made-up throws. Replace them with your own truck's."
+  strained = "These throws push the model to its limits. Check them for a slip."
+  tab = open_tab("/")
+  for _ in 0..4 { tab.click("Remove throw 1") }
+  expect tab.is_visible(made_up) and not tab.is_visible(strained)
+
+  tab.click("Remove throw 1")
+  add_throw(tab, "0", "0", "290")
+  add_throw(tab, "5", "0", "300")
+  expect not tab.is_visible(made_up) and tab.is_visible(strained)
+  expect text_of(tab, "speed") == "34.0 m/s"
+
+  tab.click("Fit to the throws")
+  expect text_of(tab, "speed") == "60.0 m/s" and text_of(tab, "drag") == "0.20% a meter"
+  expect text_of(tab, "fit") == "Typical error 225.9 m. This is the fitted model."
+  expect tab.is_visible(strained)
 }
 
 test "the sliders change the model by hand, and a fit brings it back" {

@@ -1,7 +1,8 @@
 // These read the picture back. Its units are tenths of a meter, and up is negative.
 import test_tabs { BrowserTab, css, open_tab }
 import ./helpers/acting { open_on, shoot }
-import ./helpers/reading { band_on_ground, number_in }
+import ./helpers/reading { band_on_ground, drawn, drawn_end, number_in, readout }
+import ./rules/fine { Place }
 import ./rules/samples { sample }
 import ./rules/units { Meters }
 
@@ -82,4 +83,23 @@ test "two arcs that are close together don't hide each other's label" {
     tab.resize(width, 800)
     expect_apart(tab)
   }
+}
+
+test "the tape runs from the nozzle to the longest throw, and on to the one in still air" {
+  tab = open_tab("/")
+  expect tab.attribute(css(".tape"), "d") == "M150 20H655m0-6v12"
+  expect tab.attribute(css(".still"), "d") == "M655 20H765m0-6v12"
+}
+
+test "with both arcs out of range, the longest throw's stream is drawn, until a test starts" {
+  tab = open_tab("/")
+  expect tab.count(css(".best-try")) == 0
+  tab.type("Wind", "-20")
+  expect ["arc-low", "arc-high", "reach"].map(id => readout(tab, id)[0])
+    == ["Out of range", "Out of range", "40.6 m"]
+  expect drawn(tab, ".best-try")[0] == Place { x: 15.0, y: 4.0 }
+  end = drawn_end(tab, ".best-try")
+  expect end.x.round_to(1) == 55.6 and end.y == 0.0
+  tab.click("Test me")
+  expect tab.count(css(".best-try")) == 0
 }

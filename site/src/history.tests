@@ -1,4 +1,5 @@
-import test_tabs { css, open_tab, wait }
+// Undo and Redo, and the drill that's saved in the browser.
+import test_tabs { open_tab, wait }
 import ./helpers/acting { drag, point_at, pull }
 import ./helpers/reading { place_of, text_of }
 
@@ -39,18 +40,6 @@ test "a saved drill with an impossible value gives way to the first lesson" {
   tab.store(:local, "drill", (tab.stored(:local, "drill") else "").replace("2800", "0"))
   tab.reload()
   expect text_of(tab, "verdict") == "Both arcs reach"
-}
-
-test "a drag ends if another tab takes its obstacle away" {
-  (tab, other) = (open_tab("/"), open_tab("/"))
-  tab.press_in("Truck", "right")
-  pull(tab, (38.0, 1.0), (42.0, 1.0))
-  other.click("Over the fuselage")
-  wait(1s)
-  point_at(tab, 45.0, 1.0)
-  tab.pointer_up()
-  expect tab.count(css(".kind-container")) == 0 and place_of(tab, "Obstacle 1, fuselage") == "52"
-  expect tab.is_disabled("Undo")
 }
 
 test "the page still works when the browser won't save" {

@@ -1,10 +1,10 @@
-// Holding a tilt. The figures are the ticket's.
+// Holding a tilt: its stream, its line and the notes beside that, and all that it leaves alone.
 import test_tabs { BrowserTab, css, open_tab, wait }
 import ./helpers/acting { drag, enter, open_on, open_on_phone, point_at, pull, save, shoot }
 import ./helpers/reading { drawn, drawn_end, painted, readout, text_of, times_close_enough }
 import ./rules/fine { Place, cut_inside, depth_in, launch }
 import ./rules/obstacles { Obstacle }
-import ./rules/samples { lesson }
+import ./rules/samples { lesson, sample }
 import ./rules/scene { Scene }
 import ./rules/shots
 import ./rules/units { Degrees }
@@ -250,6 +250,15 @@ test "a hit from past the tilt limit, or from a truck with no room, isn't called
   crowded.click("Undo")
   expect line(crowded) == "Held at 17.7°: Hit."
   expect not crowded.is_visible("The truck has no room here.")
+}
+
+test "the same goes for a hit from below the lowest tilt" {
+  tab = open_on(sample(45, gust: 4))
+  for label in ["Hold the low arc", "Truck setup"] { tab.click(label) }
+  enter(tab, "Lowest tilt (°)", "-5")
+  expect line(tab) == "Held at -10.8°: Hit."
+  expect text_of(tab, "held-limit") == "That tilt is past the nozzle's limit of -5.0°."
+  expect text_of(tab, "verdict") == "Unreachable from here" and times_close_enough(tab) == 0
 }
 
 // In the 15 kt headwind the held stream is only close enough, and in 22 kt it's stopped.

@@ -1,7 +1,8 @@
-// Double clicks and double taps.
+// Double clicks, double taps and a key that repeats.
 import test_tabs { BrowserTab, css, open_tab, wait }
-import ./helpers/acting { open_on_phone }
-import ./helpers/reading { question, text_of }
+import ./helpers/acting { open_on_phone, start_test_on }
+import ./helpers/reading { question, text_of, upshots }
+import ./rules/samples { lesson }
 
 with test_tabs
 
@@ -70,6 +71,21 @@ test "a double press on Leave the test leaves the drill as it was" {
     expect text_of(tab, "gusts") == "± 4 kt" and tab.is_disabled("Undo")
     tab.reload()
   }
+}
+
+test "in a test, a double click or a held key takes one step" {
+  tab = start_test_on(lesson(:upwind))
+  tab.double_click("Shoot")
+  expect upshots(tab).size == 1
+  tab.focus("Tilt (°)")
+  tab.key_down("enter")
+  tab.key_repeat("enter")
+  tab.key_up("enter")
+  expect upshots(tab).size == 2
+
+  tab.click("Can't reach from here")
+  tab.double_click("Park here")
+  expect question(tab)[0] == "Question 1 of 5" and text_of(tab, "points") == "0 points"
 }
 
 // Each of these takes itself away, becomes something else or moves what's around it.

@@ -1,4 +1,4 @@
-// What the page says of water that goes on past a landing point above the ground.
+// What the page says of a landing point above the ground, and of the water that goes on past it.
 import test_tabs { BrowserTab, css, open_tab }
 import ./helpers/acting { open_on, shoot }
 import ./helpers/reading { band_on_ground, painted, readout, text_of, upshots }
@@ -60,6 +60,24 @@ test "the fuselage that's being cooled is no strike, but a second one is" {
   expect paired[0] == "63.9°" and paired[3..] == ["A gust can put it on the fuselage."]
 }
 
+test "a truck that faces left cools the skin just as one that faces right" {
+  var scene = sample(106, wind: -6, gust: 2, obstacles: [
+    Obstacle { kind: :fuselage, at: 54 },
+    Obstacle { kind: :tower, at: 84 },
+  ])
+  (scene.layout.fire_at, scene.layout.aim) = (48, Aim { x: 55.9, y: 7.6 })
+  tab = open_on(scene)
+  expect text_of(tab, "wind") == "6 kt tailwind (3.1 m/s)"
+  expect readout(tab, "arc-low") == ["Blocked", "The drill tower is in the way."]
+  expect readout(tab, "arc-high") == [
+    "63.9°",
+    "Peaks at 34 m.",
+    "In gusts, it passes within 2.2 m, and lands 0.7 m short to 2.1 m long.",
+  ]
+  expect readout(tab, "parking")
+    == ["27.9–49.9 m to its left.", "3.1–15.1, 42.1–62.1 m to its right."]
+}
+
 test "the spread says where the water lands, as well as how near it passes" {
   expect readout(open_short_of_container(), "arc-high")[2]
     == "In gusts, it passes within 4.2 m, and lands 13.5 m short to 12.7 m long."
@@ -103,4 +121,19 @@ test "a graze blocks an arc even if the fence is its target, but a fence behind 
   expect text_of(tab, "verdict") == "Only the high arc reaches"
   expect tab.texts(css(".tilt")) == ["62.1°"]
   expect open_on(near_fence(Aim { x: 59.5, y: 3 })).texts(css(".tilt")) == ["16.4°", "63.8°"]
+}
+
+test "the page keeps its warning of the tower as the gusts grow" {
+  var scene = sample(9, wind: -22, gust: 1, obstacles: [Obstacle { kind: :tower, at: 30 }])
+  scene.layout.aim = Aim { x: 24, y: 2 }
+  tab = open_on(scene)
+  expect readout(tab, "arc-high").size == 3 and painted(tab, ".lanes .branch-high")[9] == "clear"
+  for gust in [5, 10, 15] {
+    tab.type("Gusts", "{gust}")
+    expect readout(tab, "arc-high").last() == "A gust can put it on the drill tower."
+    expect painted(tab, ".lanes .branch-high")[9] == "gusty"
+  }
+
+  // The streams that stop on the tower are drawn apart from those that land on either side of it.
+  expect tab.count(css(".branch-high .band")) == 3
 }

@@ -1,3 +1,4 @@
+// The instructor's tabs for the truck and the obstacles.
 import test_tabs { css, open_tab }
 import ./helpers/acting { enter }
 import ./helpers/reading { drawn, number_in, place_of, readout, text_of }

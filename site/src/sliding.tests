@@ -5,6 +5,8 @@ import ./helpers/reading { question, readout, text_of }
 
 with test_tabs
 
+const drill_sliders: List<Text> = ["Wind", "Gusts", "Nozzle speed", "Drag"]
+
 // Puts a finger on the slider, that share of the way along, and returns how many pixels that is.
 fn touch(tab: BrowserTab, slider: Str, share: F64) -> F64 {
   x = tab.bounding_box(slider).width * share
@@ -21,7 +23,7 @@ fn expect_first_drill(tab: BrowserTab) {
 test "a swipe up from a slider scrolls the page and changes nothing, but a tap sets it" {
   set_time_limit(120s)
   tab = open_on_phone(390, 844)
-  for slider in ["Wind", "Gusts", "Nozzle speed", "Drag"] {
+  for slider in drill_sliders {
     x = touch(tab, slider, 0.8)
     top = tab.bounding_box(slider).y
     tab.finger_move(slider, x, 8.0 - 150.0)
@@ -37,8 +39,6 @@ test "a swipe up from a slider scrolls the page and changes nothing, but a tap s
   tab.reload()
   expect text_of(tab, "wind") == "25 kt tailwind (12.9 m/s)"
 }
-
-const drill_sliders: List<Text> = ["Wind", "Gusts", "Nozzle speed", "Drag"]
 
 // All that the page shows and has saved, and where its sliders' thumbs are.
 fn appearance(tab: BrowserTab, sliders: [Text]) -> (Text, Text?, List<Text>) {
@@ -82,6 +82,29 @@ test "a touch that lands on a slider while the page is scrolling leaves it alone
   tab.finger_up()
   tab.finger_up(finger: 2)
   expect_first_drill(tab)
+}
+
+test "however a touch on a slider ends, what's shown is what's saved" {
+  set_time_limit(120s)
+  tab = open_tab("/")
+  tab.resize(each(390, 1280), 1500)
+  for slider in drill_sliders {
+    // On a phone this slider scrolls to where the last one was, so a quick touch is a second tap.
+    wait(1s)
+    (before, thumb) = (appearance(tab, drill_sliders), tab.value(slider))
+    for is_interrupted in [true, false] {
+      x = touch(tab, slider, 0.3)
+      tab.finger_move(slider, x * 3.0, 8.0)
+      expect tab.value(slider) != thumb and text_of(tab, "wind").contains("tailwind")
+      if is_interrupted { tab.cancel_touch() } else { tab.finger_up() }
+      expect (tab.value(slider) == thumb) == is_interrupted
+      expect (appearance(tab, drill_sliders) == before) == is_interrupted
+    }
+  }
+
+  shown = (drill_sliders.map(slider => tab.value(slider)), readout(tab, "arc-high"))
+  tab.reload()
+  expect (drill_sliders.map(slider => tab.value(slider)), readout(tab, "arc-high")) == shown
 }
 
 fn point_along(tab: BrowserTab, slider: Str, share: F64) {

@@ -1,6 +1,7 @@
+// Spraying an arc at the fire, and what ends a spray.
 import test_tabs { BrowserTab, css, open_tab, wait }
 import ./helpers/acting { drag, enter, pull }
-import ./helpers/reading { text_of }
+import ./helpers/reading { readout, text_of }
 
 with test_tabs
 
@@ -42,6 +43,19 @@ test "water that misses the fire only empties the tank" {
   tab.click("Spray the low arc")
   wait(12s)
   expect text_of(tab, "attack") == "Tank empty after 10 s and 500 L."
+}
+
+test "a tank that's empty or nearly so still has its arcs, and sprays all that it holds" {
+  tab = open_slow_tab()
+  tab.click("Truck setup")
+  for (liters, seconds) in [(0, 0), (46, 0), (47, 1)] {
+    enter(tab, "Water in the tank (L)", "{liters}")
+    expect readout(tab, "water")[0] == "{seconds} s" and tab.is_disabled("Test me")
+    expect text_of(tab, "verdict") == "Both arcs reach"
+    tab.click("Spray the low arc")
+    wait(2s)
+    expect text_of(tab, "attack") == "Tank empty after {seconds} s and {liters} L."
+  }
 }
 
 test "the nozzle closes when its arc is no longer offered" {

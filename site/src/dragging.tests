@@ -1,4 +1,5 @@
-import test_tabs { css, open_tab }
+// Moving the pieces, by mouse, by touch and by the keys.
+import test_tabs { css, open_tab, wait }
 import ./helpers/acting { drag, point_at, pull }
 import ./helpers/reading { drawn, drawn_end, place_of, readout, text_of }
 import ./rules/fine { Place }
@@ -117,35 +118,14 @@ test "W, A, S and D move the landing point a tenth each way, and move nothing el
   }
 }
 
-test "an interrupted touch puts the wind back" {
-  tab = open_tab("/")
-  tab.resize(390, 800)
-  tab.finger_down("Wind", 130.0, 8.0)
-  tab.finger_move("Wind", 300.0, 8.0)
-  expect text_of(tab, "wind").contains("tailwind")
-  tab.cancel_touch()
-  expect tab.value("Wind") == "-10" and text_of(tab, "wind") == "10 kt headwind (5.1 m/s)"
-}
-
-test "however a touch on a slider ends, what's shown is what's saved" {
-  set_time_limit(120s)
-  sliders = ["Wind", "Gusts", "Nozzle speed", "Drag"]
-  tab = open_tab("/")
-  tab.resize(1280, 1500)
-  expect tab.count(css("input[type=range]")) == sliders.size
-
-  for slider in sliders {
-    before = tab.value(slider)
-    for is_interrupted in [true, false] {
-      tab.finger_down(slider, 100.0, 8.0)
-      tab.finger_move(slider, 400.0, 8.0)
-      expect tab.value(slider) != before
-      if is_interrupted { tab.cancel_touch() } else { tab.finger_up() }
-      expect (tab.value(slider) == before) == is_interrupted
-    }
-  }
-
-  shown = (sliders.map(slider => tab.value(slider)), readout(tab, "arc-high"))
-  tab.reload()
-  expect (sliders.map(slider => tab.value(slider)), readout(tab, "arc-high")) == shown
+test "a drag ends if another tab takes its obstacle away" {
+  (tab, other) = (open_tab("/"), open_tab("/"))
+  tab.press_in("Truck", "right")
+  pull(tab, (38.0, 1.0), (42.0, 1.0))
+  other.click("Over the fuselage")
+  wait(1s)
+  point_at(tab, 45.0, 1.0)
+  tab.pointer_up()
+  expect tab.count(css(".kind-container")) == 0 and place_of(tab, "Obstacle 1, fuselage") == "52"
+  expect tab.is_disabled("Undo")
 }
