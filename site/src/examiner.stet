@@ -25,7 +25,7 @@ pub fn start() {
 }
 
 pub fn set_tilt(wanted: Degrees) {
-  if @current?.can_tilt_to(wanted) == true { @tilt = wanted }
+  if @current?.drill.truck.can_tilt_to(wanted) == true { @tilt = wanted }
 }
 
 pub fn shoot(entered: Degrees) { take_step(it => it.shoot(entered)) }

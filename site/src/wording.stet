@@ -139,7 +139,7 @@ pub fn held_shot(shot: Shot) -> Text { "Held at {shot.tilt}°: {shot_effect(shot
 
 // A held tilt outlasts a change to the nozzle's limits, which can leave it beyond them.
 pub fn beyond_limit(tilt: Degrees, truck: Truck) -> Text? {
-  if truck.lowest_tilt <= tilt <= truck.highest_tilt { return none }
+  if truck.can_tilt_to(tilt) { return none }
   "That tilt is past the nozzle's limit of {limit_toward(tilt, truck)}°."
 }
 

@@ -2,8 +2,8 @@
 // it's offered, so the rules hold whatever the search does.
 import ./flight { Jet }
 import ./geometry { Point, Shape, squared_distance }
-import ./obstacles { Kind, Obstacle, clears, first_hit, gets_to, runs_into, until_stopped }
-import ./paths { Ray, covers, end_of, up_to }
+import ./obstacles { Kind, Obstacle, clears, first_hit, gets_to, runs_into }
+import ./paths { Ray, covers, end_of, squared_miss, up_to }
 import ./scene { Scene }
 import ./touching { a_missed_obstacle_is_untouched, holds, is_past, is_untouched_before }
 import ./units { Degrees }
@@ -175,7 +175,7 @@ fn judge(scene: Scene, tilt: Degrees) -> Outcome {
   (target, stream) = (scene.layout.aim.point(), scene.stream(tilt))
   path = up_to(stream, target)
   if squared_distance(end_of(path), target) > hit_radius * hit_radius { return :out_of_range }
-  if tilt < scene.truck.lowest_tilt or tilt > scene.truck.highest_tilt { return :past_limit(tilt) }
+  if not scene.truck.can_tilt_to(tilt) { return :past_limit(tilt) }
 
   // A shallow stream is still in the air where it passes nearest to a point on the ground.
   obstacles = scene.layout.obstacles
@@ -183,11 +183,18 @@ fn judge(scene: Scene, tilt: Degrees) -> Outcome {
     return :offered(Arc { tilt, path })
   }
 
-  flown = if first_hit(path, obstacles) is none { stream } else { path }
-  prove not clears(flown, obstacles)
-  hit = first_hit(flown, obstacles) else panic("the arc or its stream hits something")
+  // A blocked arc is traced to the very hit that blocks it, since it's there to show the reason.
+  if first_hit(path, obstacles) is some(hit) {
+    prove is_blocked_by(hit.obstacle.kind, tilt, scene)
+    return :blocked(hit.obstacle.kind, hit.cut(path))
+  }
+
+  // The arc is clear as it's drawn, so the hit is on the water's own stream. That either clips a
+  // corner that the arc's rounded end misses, or is stopped on its way down to the ground.
+  prove not clears(stream, obstacles)
+  hit = first_hit(stream, obstacles) else panic("the arc or its stream hits something")
   prove is_blocked_by(hit.obstacle.kind, tilt, scene)
-  :blocked(hit.obstacle.kind, until_stopped(flown, obstacles))
+  :blocked(hit.obstacle.kind, hit.cut(stream))
 }
 
 // As the nozzle rises, its stream sweeps out over the target, which is the low arc, and then draws
@@ -253,8 +260,4 @@ fn Fan.refine(self, jet: Jet, target: Point, branch: Branch, index: Size) -> Deg
 
 fn is_nearer(path: [Point], other: [Point], target: Point) -> Bool {
   squared_miss(path, target) < squared_miss(other, target)
-}
-
-fn squared_miss(path: [Point], target: Point) -> Int {
-  squared_distance(end_of(up_to(path, target)), target)
 }

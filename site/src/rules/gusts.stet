@@ -1,6 +1,6 @@
 // How far gusts move a stream while the nozzle is held still.
-import ./geometry { Point, cross, squared_distance }
-import ./paths { end_of, up_to }
+import ./geometry { Point, cross }
+import ./paths { end_of, squared_miss }
 import ./scene { Scene }
 import ./strikes { Strike, first_strike }
 import ./units { Degrees }
@@ -54,8 +54,8 @@ pub fn band(scene: Scene, tilt: Degrees) -> Band {
 // For a landing point on the ground, what counts is where the water would come down on open ground.
 fn edge(scene: Scene, tilt: Degrees, gust: F64) -> Edge {
   (aim, stream) = (scene.layout.aim.point(), scene.stream(tilt, gust))
-  miss = F64(squared_distance(end_of(up_to(stream, aim)), aim)).sqrt() / 100.0
-  path = if aim.y == 0 { stream } else { scene.layout.cut_off(stream) }
+  miss = F64(squared_miss(stream, aim)).sqrt() / 100.0
+  path = if aim.y == 0 { stream } else { scene.layout.until_stopped(stream) }
   overshoot = F64((end_of(path).x - aim.x) * scene.layout.facing()) / 100.0
   crossing = last_over(stream, scene.stream(tilt, gust + 1.0), scene.layout.facing())
   Edge { gust, path, overshoot, miss, crossing: min(crossing, path.size - 1) }

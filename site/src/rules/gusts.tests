@@ -2,7 +2,7 @@ import ./aiming { Branch, solve }
 import ./fine { aim_of, cut_inside, cut_near, is_aimed_at, launch }
 import ./lessons { Lesson }
 import ./obstacles { Kind, Obstacle, first_hit }
-import ./paths { covers }
+import ./paths { covers, up_to }
 import ./samples { crowded_shot, sample, skin_shot }
 import ./scene { Aim, Gust }
 
@@ -155,7 +155,7 @@ fn is_painted(outlines: List<List<Point>>, point: Point) -> Bool {
       if b.y <= point.y < a.y and cross(a, b, point) < 0 { winding -= 1 }
     }
 
-    winding != 0 or squared_distance(end_of(up_to(outline, point)), point) <= 10 * 10
+    winding != 0 or squared_miss(outline, point) <= 10 * 10
   })
 }
 
@@ -196,7 +196,7 @@ test "on open ground, a band's outline stays among its streams" (seed: u32, bran
     for i in 1..outline.size {
       (a, b) = (outline[i - 1], outline[i])
       middle = Point { x: (a.x + b.x) / 2, y: (a.y + b.y) / 2 }
-      expect streams.any(it => squared_distance(end_of(up_to(it, middle)), middle) <= 10 * 10)
+      expect streams.any(it => squared_miss(it, middle) <= 10 * 10)
     }
   }
 }

@@ -94,6 +94,9 @@ pub spec fn stops_on(obstacle: Obstacle, step: Int, path: [Point], obstacles: [O
 // On its way to the point at `step`, the path runs into the obstacle at `place`.
 pub data Hit { obstacle: Obstacle, step: Size, place: Point }
 
+// The path that made this hit, as far as the obstacle.
+pub fn Hit.cut(self, path: [Point]) -> List<Point> { path[..@step] + [@place] }
+
 // Of two obstacles that share the surface that's hit, this gives the one that's listed first.
 pub fn first_hit(path: [Point], obstacles: [Obstacle]) -> Hit? {
   claim (result is none) == clears(path, obstacles)
@@ -128,8 +131,7 @@ pub fn gets_to(path: [Point], point: Point, obstacles: [Obstacle]) -> Bool {
   first_hit(approach, obstacles) is none and obstacles.all(it => it.is_missed_before(point, a, b))
 }
 
-// Where the line from a to b, which has to hit the obstacle, meets its surface, to within a few
-// centimeters.
+// Where the line from a to b, which has to hit the obstacle, first comes within 2 cm of it.
 fn Obstacle.contact(self, a: Point, b: Point) -> Point {
   var outside = 0, beyond = parts_in_a_step
   while beyond - outside > 1 {
@@ -151,10 +153,4 @@ fn part_way(a: Point, b: Point, parts: Int) -> Point {
     x: a.x + (b.x - a.x) * parts / parts_in_a_step,
     y: a.y + (b.y - a.y) * parts / parts_in_a_step,
   }
-}
-
-// The path as far as the surface of the first obstacle that it hits.
-pub fn until_stopped(path: [Point], obstacles: [Obstacle]) -> List<Point> {
-  hit = first_hit(path, obstacles) else return path
-  path[..hit.step] + [hit.place]
 }

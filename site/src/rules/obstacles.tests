@@ -23,7 +23,8 @@ test "water can't pass through a fuselage's stand" {
 }
 
 test "a stream stops at the face of a fence" {
-  [_, _, end] = until_stopped(level_path(500), yard) else panic("it should have three points")
+  hit = first_hit(level_path(500), yard) else panic("it should hit the fence")
+  [_, _, end] = hit.cut(level_path(500)) else panic("it should have three points")
   expect (end.x - 1470).abs() <= 2
 }
 
@@ -45,7 +46,7 @@ test "a stream stops on the obstacle that's named, however closely they stand" (
     hit = first_hit(stream, crowd) else continue
     if crowd.any(it => depth_in(it, place_of(stream[0])) >= 0.0) { continue }
 
-    end = place_of(end_of(until_stopped(stream, crowd)))
+    end = place_of(end_of(hit.cut(stream)))
     expect crowd.has(hit.obstacle) and depth_in(hit.obstacle, end).abs() <= 0.05
     expect crowd.all(it => depth_in(it, end) <= 0.05)
   }
@@ -53,6 +54,6 @@ test "a stream stops on the obstacle that's named, however closely they stand" (
 
 test "a stream that only clips a container's corner stops at that corner" {
   step = [Point { x: 5718, y: 299 }, Point { x: 5677, y: 209 }]
-  end = end_of(until_stopped(step, [Obstacle { kind: :container, at: 60 }]))
-  expect squared_distance(end, Point { x: 5700, y: 260 }) <= 5 * 5
+  hit = first_hit(step, [Obstacle { kind: :container, at: 60 }]) else panic("it should be clipped")
+  expect squared_distance(end_of(hit.cut(step)), Point { x: 5700, y: 260 }) <= 5 * 5
 }

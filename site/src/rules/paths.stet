@@ -30,6 +30,11 @@ pub fn up_to(path: [Point], point: Point) -> List<Point> {
   path[..steps] + [end]
 }
 
+// How near the path passes the point, in centimeters. It's squared, which keeps it exact.
+pub fn squared_miss(path: [Point], point: Point) -> Int {
+  squared_distance(end_of(up_to(path, point)), point)
+}
+
 // Whether `end` is on the path's step of that number, or the path hasn't left its start.
 spec fn is_reached_by(path: [Point], step: Int, end: Point) -> Bool {
   (step == 1 and end == path[0])

@@ -25,9 +25,7 @@ test "a ray's shortcuts change no answer" (first: (Small, Small), rest: List<(Sm
     for y in -55..=55 by 5 {
       point = at(x, y)
       expect ray.covers(point) == covers(path, point)
-      if squared_distance(end_of(up_to(path, point)), point) <= 10 * 10 {
-        expect ray.may_come_within(point, 10)
-      }
+      if squared_miss(path, point) <= 10 * 10 { expect ray.may_come_within(point, 10) }
     }
   }
 }

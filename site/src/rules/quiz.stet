@@ -119,10 +119,6 @@ pub fn Quiz.is_last(self) -> Bool {
 
 pub fn Quiz.total(self) -> Int { @questions.sum(it => it.points()) }
 
-pub fn Quiz.can_tilt_to(self, tilt: Degrees) -> Bool {
-  @drill.truck.lowest_tilt <= tilt <= @drill.truck.highest_tilt
-}
-
 pub fn Quiz.shoot(edit self, tilt: Degrees) {
   claim if old @phase == :aiming and @drill.truck.lowest_tilt <= tilt <= @drill.truck.highest_tilt {
     @questions[@at].tries == old @questions[@at].tries + [:shot(shots.shoot(old @scene(), tilt))]
@@ -130,7 +126,7 @@ pub fn Quiz.shoot(edit self, tilt: Degrees) {
     identical(self, old self)
   }
 
-  if @phase != :aiming or not @can_tilt_to(tilt) { return }
+  if @phase != :aiming or not @drill.truck.can_tilt_to(tilt) { return }
   shot = shots.shoot(@scene(), tilt)
   @questions[@at].tries.push(:shot(shot))
   @seconds_left -= seconds_in_a_shot

@@ -24,6 +24,8 @@ pub data Truck is Json {
   flow: LitersPerMinute = 2800,
 }
 
+pub fn Truck.can_tilt_to(self, tilt: Degrees) -> Bool { @lowest_tilt <= tilt <= @highest_tilt }
+
 pub type Wind = Int where -40 <= it <= 40, "Enter whole knots, from -40 to 40."
 pub type Gust = Int where 0 <= it <= 15
 
@@ -105,16 +107,19 @@ pub fn Scene.stream(self, tilt: Degrees, gust: F64 = 0.0) -> List<Point> {
 }
 
 pub fn Scene.stream_until_stopped(self, tilt: Degrees, gust: F64 = 0.0) -> List<Point> {
-  @layout.cut_off(@stream(tilt, gust))
+  @layout.until_stopped(@stream(tilt, gust))
 }
 
-// The stream as far as where it stops. It's cut 2 cm from a surface, which can be meters early if
-// it skims a roof, so water that gets to the landing point is followed at least that far.
-pub fn Layout.cut_off(self, stream: [Point]) -> List<Point> {
+// The stream as far as where its water stops, on the ground or on the first obstacle. Every spray,
+// shot and band that ends on an obstacle ends by this rule.
+pub fn Layout.until_stopped(self, stream: [Point]) -> List<Point> {
   hit = first_hit(stream, @obstacles) else return stream
+
+  // A hit's place is 2 cm from the surface, which can be meters early if the stream skims a roof.
+  // So water that gets to the landing point is followed at least that far.
   (approach, from) = (up_to(stream, @aim.point()), stream[hit.step - 1])
   is_early = hit.step == approach.size - 1
     and squared_distance(from, hit.place) < squared_distance(from, end_of(approach))
   if is_early and gets_to(stream, @aim.point(), @obstacles) { return approach }
-  stream[..hit.step] + [hit.place]
+  hit.cut(stream)
 }

@@ -3,7 +3,7 @@
 import ./aiming { Arc, Branch, Fan, Outcome, solve, solve_with }
 import ./fine { Place, aim_of, depth_in, place_of }
 import ./geometry { Point, squared_distance }
-import ./obstacles { Kind, Obstacle, first_hit, until_stopped }
+import ./obstacles { Kind, Obstacle, first_hit }
 import ./paths { covers, end_of, up_to }
 import ./samples { busy_scene, sample }
 import ./scene { Aim, Scene }
@@ -44,7 +44,7 @@ fn outcome_at(scene: Scene, tilt: Degrees) -> Outcome {
   path = up_to(scene.stream(tilt), scene.layout.aim.point())
   for flown in [path, if scene.layout.aim.y == 0 { scene.stream(tilt) } else { path }] {
     hit = first_hit(flown, scene.layout.obstacles) else continue
-    return :blocked(hit.obstacle.kind, until_stopped(flown, scene.layout.obstacles))
+    return :blocked(hit.obstacle.kind, hit.cut(flown))
   }
 
   // The water itself may stop on something before the point, though the drawn arc is clear.
@@ -53,9 +53,7 @@ fn outcome_at(scene: Scene, tilt: Degrees) -> Outcome {
     (a, b) = (place_of(stream[hit.step - 1]), place_of(stream[hit.step]))
     nearest = best_between(a, b, place => -place.distance_to(aim_of(scene)))
     depths = obstacles.map(it => depth_in(it, best_between(a, nearest, at => depth_in(it, at))))
-    if depths.any(depth => depth > -1e-7) {
-      return :blocked(hit.obstacle.kind, until_stopped(stream, obstacles))
-    }
+    if depths.any(depth => depth > -1e-7) { return :blocked(hit.obstacle.kind, hit.cut(stream)) }
   }
 
   :offered(Arc { tilt, path })

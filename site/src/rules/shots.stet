@@ -1,8 +1,8 @@
 // A trainee's shot: where its water goes in the steady wind, and what's said of it.
 import ./aiming { Branch, solve }
-import ./geometry { Point, squared_distance }
+import ./geometry { Point }
 import ./obstacles { Kind, clears, first_hit, gets_to, runs_into, stops_on }
-import ./paths { end_of, up_to }
+import ./paths { end_of, squared_miss }
 import ./scene { Scene }
 import ./units { Degrees, Meters }
 
@@ -72,14 +72,17 @@ fn effect_of(scene: Scene, tilt: Degrees) -> Effect {
 // Whether the water gets near enough to a raised landing point before it stops.
 fn comes_near(scene: Scene, tilt: Degrees) -> Bool {
   (aim, stream) = (scene.layout.aim.point(), scene.stream(tilt))
+
+  // Cutting a stream rounds its last step, which can move it. So one that gets to the point is left
+  // whole, and is measured just as an offered arc is.
   is_clear = gets_to(stream, aim, scene.layout.obstacles)
-  flown = if is_clear { stream } else { scene.stream_until_stopped(tilt) }
-  squared_distance(end_of(up_to(flown, aim)), aim) <= raised_radius * raised_radius
+  measured = if is_clear { stream } else { scene.layout.until_stopped(stream) }
+  squared_miss(measured, aim) <= raised_radius * raised_radius
 }
 
-// How near the path comes to the point, rounded up to a centimeter.
+// How near the path passes the point, rounded up to a centimeter.
 fn miss(path: [Point], point: Point) -> Int {
-  square = squared_distance(end_of(up_to(path, point)), point)
+  square = squared_miss(path, point)
   root = square.isqrt()
   if root * root == square { root } else { root + 1 }
 }

@@ -1,6 +1,7 @@
 import ./aiming { Branch, Fan, solve, solve_with }
 import ./fine { Place, aim_of, cut_inside, depth_in, launch, place_of }
 import ./flight { Model }
+import ./geometry { squared_distance }
 import ./obstacles { Obstacle }
 import ./samples { busy_scene, crowded_shot, lesson, sample, skin_shot }
 import ./scene { Aim }
