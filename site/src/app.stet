@@ -2,6 +2,7 @@ import browser
 import widgets/shortcuts { Command }
 import widgets/toasts
 import widgets/tooltips { Tooltips }
+import ./activities
 import ./drill
 import ./examiner
 import ./on_show
@@ -49,14 +50,14 @@ view Page() {
       <hgroup>
         <h1>"Water Stream Reach"</h1>
         <p>
-          if examiner.is_running {
+          if activities.is_testing {
             "Judge the wind, and put the water on the crosshair."
           } else {
             "Drag the crosshair, the truck or the fuselage, and see what the wind does to the stream."
           }
         </p>
       </hgroup>
-      if not examiner.is_running { <Toolbar/> }
+      if not activities.is_testing { <Toolbar/> }
     </header>
     if examiner.current?.phase != :scored {
       <div class="scene">
@@ -71,7 +72,7 @@ view Page() {
     }
     <HeldLine/>
     if on_show.has_answers { <Readouts/> }
-    if not examiner.is_running { <Desk/> }
+    if not activities.is_testing { <Desk/> }
     <Tooltips/>
     <toasts.ToastList/>
   </main>

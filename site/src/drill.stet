@@ -1,7 +1,9 @@
-// The drill that's on the page, and the only ways to change it. It's saved in the browser.
+// The drill that's on the page, and the only ways to change it. It's saved in the browser, and
+// none of these changes it while a test is running.
 import json { Json }
 import storage
 import extra/undo { History }
+import ./activities
 import ./rules/fitting { Throw }
 import ./rules/lessons { first_scene, sample_throws }
 import ./rules/scene { Scene }
@@ -19,19 +21,6 @@ var history = History<Drill>.new()
 // The scene in the middle of a drag, which is neither saved nor a step to undo.
 var draft: Scene? = none
 
-// While the drill is locked, nothing on this page can change it.
-pub var is_locked = false
-
-// This counts the changes, so that a drag can tell when the ground has changed under it. Locking
-// and unlocking count too.
-pub var revision = 0
-
-// This counts the times that a preview has moved what's on show, or put it back.
-var draft_moves = 0
-
-// This moves on whenever the drill that's on show does, saved or not, and never comes back.
-pub live edition = @revision + @draft_moves
-
 pub live settled = @saved.value.scene
 pub live current = @draft else @settled
 pub live throws = @saved.value.throws
@@ -43,15 +32,15 @@ pub live is_lost = @saved.is_unreadable and @saved.found is none
 
 // Shows a change to the saved scene, in place of any earlier preview, until `settle` or `abandon`.
 pub fn preview(make_change: fn(edit Scene)) {
-  if @is_locked { return }
+  if activities.is_testing { return }
   @draft = changed(make_change)
-  @draft_moves += 1
+  activities.report(:preview_changed)
 }
 
 pub fn settle() { record(Drill { scene: @current, throws: @throws }) }
 
 pub fn abandon() {
-  if @current != @settled { @draft_moves += 1 }
+  if @current != @settled { activities.report(:preview_changed) }
   @draft = none
 }
 
@@ -73,40 +62,29 @@ pub fn remove_throw(index: Size) {
 
 pub fn step_back() {
   var drill = copy @saved.value
-  if not @is_locked and @history.undo(edit drill) { save(drill) }
+  if not activities.is_testing and @history.undo(edit drill) { save(drill) }
 }
 
 pub fn step_forward() {
   var drill = copy @saved.value
-  if not @is_locked and @history.redo(edit drill) { save(drill) }
-}
-
-pub fn lock() {
-  @is_locked = true
-  @revision += 1
-  abandon()
-}
-
-pub fn unlock() {
-  @is_locked = false
-  @revision += 1
+  if not activities.is_testing and @history.redo(edit drill) { save(drill) }
 }
 
 fn record(drill: Drill) {
-  if @is_locked or drill == @saved.value { return abandon() }
+  if activities.is_testing or drill == @saved.value { return abandon() }
   @history.record(@saved.value)
   save(drill)
 }
 
 fn save(drill: Drill) {
   @saved.set(drill)
-  @revision += 1
+  activities.report(:drill_saved)
   abandon()
 }
 
 // The history goes, since Undo would erase the other tab's work.
 fn follow_other_tab() {
   @history.clear()
-  unlock()
+  activities.report(:other_tab_saved)
   abandon()
 }

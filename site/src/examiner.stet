@@ -1,5 +1,6 @@
 // Running a test on the drill. It's never saved, so a reload ends it.
 import widgets/toasts
+import ./activities
 import ./drill
 import ./rules/obstacles { Mark }
 import ./rules/quiz { Quiz }
@@ -10,18 +11,15 @@ var latest: Quiz? = none
 // Where the trainee has set the nozzle.
 pub var tilt: Degrees = 0
 
-// This lets a drag of the truck tell that it has been parked.
-pub var times_parked = 0
-
-// The drill is locked for as long as a test lasts, and a change in another tab unlocks it.
-pub live current = if drill.is_locked { @latest } else { none }
-pub live is_running = @current is not none
+pub live current = if activities.is_testing { @latest } else { none }
 pub live is_parking = @current?.phase == :parking
 
 pub fn start() {
   @latest = Quiz.start(drill.settled) else return
   @tilt = 0
-  drill.lock()
+  drill.abandon()
+  activities.report(:test_started)
+  activities.begin(:test)
 }
 
 pub fn set_tilt(wanted: Degrees) {
@@ -36,7 +34,7 @@ pub fn move_truck(mark: Mark) { take_step(it => it.move_truck(mark)) }
 
 pub fn park() {
   take_step(it => it.park())
-  @times_parked += 1
+  activities.report(:truck_parked)
 }
 
 pub fn go_on() {
@@ -52,11 +50,12 @@ fn take_step(step: fn(edit Quiz)) {
 
 pub fn leave() {
   @latest = none
-  drill.unlock()
+  activities.report(:test_left)
 }
 
+// Leaving a test forgets it, so one that has ended and isn't forgotten was ended by another tab.
 task report_interruption {
-  run while @latest is not none and not drill.is_locked
+  run while @latest is not none and not activities.is_testing
 
   toasts.show("The drill was changed in another tab, which ended the test.", kind: :warning)
 }

@@ -1,4 +1,5 @@
 // Opening the nozzle on an offered arc.
+import ./activities
 import ./answers
 import ./drill
 import ./rules/aiming { Branch }
@@ -7,19 +8,18 @@ import ./rules/paths { end_of }
 
 var branch_opened: Branch? = none
 var latest = Attack()
-var edition_attacked: Int? = none
 
-// An attack belongs to one unchanged drill. Any change closes the nozzle and lights the fire again.
-live is_current = @edition_attacked == drill.edition
-pub live open_on = if @is_current { @branch_opened } else { none }
-pub live shown = if @is_current { some(@latest) } else { none }
+// Whatever ends a spray closes the nozzle and lights the fire again.
+pub live open_on = if activities.has_spray { @branch_opened } else { none }
+pub live shown = if activities.has_spray { some(@latest) } else { none }
 
 pub live arc = answers.arcs.first_where(answer => answer.branch == @open_on)?.outcome.arc()
 live gust = @latest.gust_share() * F64(drill.current.weather.gust)
 pub live stream = @arc.map(it => drill.current.stream_until_stopped(it.tilt, @gust))
 
 pub fn open(branch: Branch) {
-  (@branch_opened, @latest, @edition_attacked) = (branch, Attack(), drill.edition)
+  (@branch_opened, @latest) = (branch, Attack())
+  activities.begin(:spray)
 }
 
 pub fn close() { @branch_opened = none }

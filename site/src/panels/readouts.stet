@@ -1,8 +1,8 @@
 // The answers, in words and figures.
 import icons { Icon }
+import ../activities
 import ../answers { Answer }
 import ../drill
-import ../examiner
 import ../nozzle
 import ../on_show
 import ../rules/aiming { Branch }
@@ -39,7 +39,7 @@ pub view Readouts() {
     </section>
     <ParkingReadout/>
     // A test shows the water that it has left, and a full tank's would be at odds with that.
-    if not examiner.is_running { <WaterReadout/> }
+    if not activities.is_testing { <WaterReadout/> }
   </div>
 }
 
@@ -63,7 +63,7 @@ view ArcReadout(answer: Answer) {
     <h2>{answer.branch.label}</h2>
     <div class="headline">
       <strong>{wording.headline(answer.outcome)}</strong>
-      if answer.outcome is :offered(arc) and not examiner.is_running {
+      if answer.outcome is :offered(arc) and not activities.is_testing {
         <div class="actions">
           <SprayButton branch={answer.branch}/>
           <HoldButton branch={answer.branch} tilt={arc.tilt}/>
@@ -111,7 +111,7 @@ view ParkingReadout() {
       <p class="notable">{sentence}</p>
     }
     if parking.nearest_workable(answers.spots, layout.truck_at) is some(mark) {
-      if mark != layout.truck_at and not examiner.is_running {
+      if mark != layout.truck_at and not activities.is_testing {
         <button class="small" on.click={drill.change(it => it.layout.truck_at = mark)}>
           "Drive {(mark - layout.truck_at).abs()} m to a workable spot"
         </button>

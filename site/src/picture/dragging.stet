@@ -1,5 +1,6 @@
 // Picking up the pieces, by pointer or by keyboard.
 import page
+import ../activities
 import ../drill
 import ../examiner
 import ../on_show
@@ -14,15 +15,12 @@ const slack = 3.0
 const fine_step = 10
 
 // `start` is where the piece was, and `press` is the event that picked it up.
-data Hold { piece: Piece, start: Point, press: Press, revision: Int, has_moved: Bool = false }
+data Hold { piece: Piece, start: Point, press: Press, has_moved: Bool = false }
 data Press { pointer: Int, x: F64, y: F64 }
 
 var last_hold: Hold? = none
 
-// Any other change ends a drag, since it may have taken the piece away.
-live revision = drill.revision + examiner.times_parked
-live hold = if @last_hold?.revision == @revision { @last_hold } else { none }
-live is_holding = @hold is not none
+live hold = if activities.is_dragging { @last_hold } else { none }
 
 // The truck's mark, leaving out a drag that's under way.
 pub live truck_at_rest = if @hold is some(held) and held.piece == :truck {
@@ -34,19 +32,15 @@ pub live truck_at_rest = if @hold is some(held) and held.piece == :truck {
 // In a test, only the truck moves, and only to be parked. That's the question's truck, and not the
 // drill's.
 fn can_move(piece: Piece) -> Bool {
-  not examiner.is_running or (piece == :truck and examiner.is_parking)
+  not activities.is_testing or (piece == :truck and examiner.is_parking)
 }
 
 fn pick_up(piece: Piece, event: PointerEvent) {
-  if event.button != 0 or @is_holding or not can_move(piece) { return }
+  if event.button != 0 or activities.is_dragging or not can_move(piece) { return }
   ground = page.rect("#ground") else return
   press = Press { pointer: event.id, x: event.client_x - ground.x, y: event.client_y - ground.y }
-  @last_hold = Hold {
-    piece,
-    start: position(on_show.scene.layout, piece),
-    press,
-    revision: @revision,
-  }
+  @last_hold = Hold { piece, start: position(on_show.scene.layout, piece), press }
+  activities.begin(:drag)
 }
 
 // The event has to come from the whole picture, whose width gives the scale.
@@ -61,7 +55,7 @@ pub fn follow(event: PointerEvent) {
     y: held.start.y + frame.centimeters(up, event.width),
   }
 
-  if examiner.is_running { return examiner.move_truck(nearest_mark(point)) }
+  if activities.is_testing { return examiner.move_truck(nearest_mark(point)) }
   drill.preview(it => {
     place = if held.piece == :aim { snapped(it.layout, point) } else { point }
     put(edit it.layout, held.piece, place)
@@ -70,20 +64,21 @@ pub fn follow(event: PointerEvent) {
 
 pub fn put_down(event: PointerEvent) {
   if @hold?.press.pointer != event.id { return }
-  @last_hold = none
+  activities.report(:piece_let_go)
   drill.settle()
 }
 
 pub fn cancel() {
-  if @is_holding {
-    if examiner.is_running { examiner.move_truck(@truck_at_rest) } else { drill.abandon() }
-  }
-
-  @last_hold = none
+  if not activities.is_dragging { return }
+  if activities.is_testing { examiner.move_truck(@truck_at_rest) } else { drill.abandon() }
+  activities.report(:piece_let_go)
 }
 
 fn nudge(piece: Piece, event: KeyEvent) {
-  if event.alt or event.ctrl or event.meta or @is_holding or not can_move(piece) { return }
+  if event.alt or event.ctrl or event.meta or activities.is_dragging or not can_move(piece) {
+    return
+  }
+
   step = if event.shift { 500 } else { 100 }
   (across, up) = match event.key {
     "ArrowLeft" => (-step, 0)
@@ -100,7 +95,7 @@ fn nudge(piece: Piece, event: KeyEvent) {
   event.prevent_default()
   from = position(on_show.scene.layout, piece)
   point = Point { x: from.x + across, y: from.y + up }
-  if examiner.is_running { return examiner.move_truck(nearest_mark(point)) }
+  if activities.is_testing { return examiner.move_truck(nearest_mark(point)) }
   drill.change(it => put(edit it.layout, piece, point))
 }
 

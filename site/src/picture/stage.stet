@@ -1,5 +1,6 @@
 // The training ground, seen from the side.
 import page
+import ../activities
 import ../answers
 import ../drill
 import ../examiner
@@ -18,7 +19,7 @@ pub view Stage() {
   <figure>
     <Ground/>
     if on_show.has_answers { <Legend/> }
-    if not examiner.is_running {
+    if not activities.is_testing {
       <figcaption>
         "Tab to a piece, and the arrow keys move it 1 m, or 5 m with Shift. "
         "W, A, S and D move the crosshair 0.1 m up, left, down and right."
