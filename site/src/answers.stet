@@ -19,6 +19,9 @@ live fan = Fan(@jet)
 pub live arcs = Branch.all.map(branch => answer(branch))
 pub live offered = @arcs.filter(it => it.outcome is :offered(_)).map(it => it.branch)
 
+// Whether the page calls the landing point unreachable, which it never does in an open question.
+pub live is_unreachable = on_show.has_answers and @offered.is_empty()
+
 live survey = parking.survey(@unparked)
 
 pub live lanes: List<Lane> = [

@@ -1,7 +1,9 @@
-// Opening the nozzle on an offered arc.
+// Where the nozzle points, and opening it on an offered arc.
 import ./activities
 import ./answers
 import ./drill
+import ./examiner
+import ./on_show
 import ./rules/aiming { Branch }
 import ./rules/attack { Attack }
 import ./rules/paths { end_of }
@@ -13,9 +15,17 @@ var latest = Attack()
 pub live open_on = if activities.has_spray { @branch_opened } else { none }
 pub live shown = if activities.has_spray { some(@latest) } else { none }
 
-pub live arc = answers.arcs.first_where(answer => answer.branch == @open_on)?.outcome.arc()
+live arc = answers.arcs.first_where(answer => answer.branch == @open_on)?.outcome.arc()
 live gust = @latest.gust_share() * F64(drill.current.weather.gust)
 pub live stream = @arc.map(it => drill.current.stream_until_stopped(it.tilt, @gust))
+
+// The nozzle points along the arc that's being sprayed, or else the first that's offered. That
+// would give an open question away, so there the trainee sets it.
+pub live tilt = if on_show.has_answers {
+  @arc?.tilt else answers.arcs.filter_map(answer => answer.outcome.arc()?.tilt).first() else 0
+} else {
+  examiner.tilt
+}
 
 pub fn open(branch: Branch) {
   (@branch_opened, @latest) = (branch, Attack())

@@ -1,11 +1,11 @@
 // Starting a test, and its questions.
 import icons { Icon }
-import ../answers
 import ../drill
 import ../examiner
 import ../rules/quiz { Question, Quiz, hindrance, most_tries, seconds_in_a_shot }
 import ../rules/units { Degrees }
 import ../wording
+import ./close_enough
 import ./score { Score }
 import ./slider { Slider, whole }
 
@@ -154,9 +154,6 @@ view Tries(question: Question) {
         </li>
       }
     </ol>
-    // A hit finishes the question, so this gives nothing away.
-    if question.has_hit() and answers.offered.is_empty() {
-      <p class="muted">{wording.close_enough}</p>
-    }
+    if close_enough.spot == :under_tries { <p class="muted">{wording.close_enough}</p> }
   </div>
 }

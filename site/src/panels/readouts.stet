@@ -14,11 +14,11 @@ import ./holding { HoldButton }
 pub view Verdict() {
   <div
     class="verdict"
-    class.refused={answers.offered.is_empty()}
+    class.refused={answers.is_unreachable}
     class.leftward={on_show.scene.layout.facing() < 0}
     role="status"
   >
-    <Icon name={if answers.offered.is_empty() { icons.ban } else { icons.circle_check }}/>
+    <Icon name={if answers.is_unreachable { icons.ban } else { icons.circle_check }}/>
     <strong id="verdict">{wording.verdict(answers.offered)}</strong>
     <span id="aiming">{wording.landing_point(on_show.scene.layout)}</span>
   </div>

@@ -7,6 +7,7 @@ import ../examiner
 import ../held
 import ../nozzle
 import ../on_show
+import ../rules/quiz { Try }
 import ./dragging { Movable }
 import ./frame
 import ./labels { ShotLabel, TiltLabels }
@@ -17,7 +18,7 @@ import ./streams { HeldStream, ShotTrace, Stream, Water }
 
 pub view Stage() {
   <figure>
-    <Ground/>
+    <Scroller><Ground/></Scroller>
     if on_show.has_answers { <Legend/> }
     if not activities.is_testing {
       <figcaption>
@@ -28,22 +29,11 @@ pub view Stage() {
   </figure>
 }
 
-view Ground() {
-  live layout = on_show.scene.layout
-  live arc = answers.arcs.filter_map(answer => answer.outcome.arc()).first()
-  live is_unreachable = on_show.has_answers and @arc is none
-  live is_crowded = on_show.has_answers and not @layout.has_room_for_truck()
-  live tilt = if on_show.has_answers {
-    nozzle.arc?.tilt else @arc?.tilt else 0
-  } else {
-    examiner.tilt
-  }
-
+// Where the picture is wider than the screen, this scrolls it to keep the stream in view.
+view Scroller(children: view()) {
   live middle = (F64(dragging.truck_at_rest) + F64(drill.settled.layout.aim.x)) * 5.0
   live question = examiner.current?.at
-  live tries = examiner.current?.question().tries else []
 
-  // Where the picture is wider than the screen, this brings the stream into view.
   task center_stream {
     restart on @middle, @question
 
@@ -53,49 +43,75 @@ view Ground() {
     Window.scroll("stage", offset.to_int_clamped(), 0)
   }
 
-  <div class="stage" id="stage">
-    <svg
-      viewBox="{frame.left} {frame.top} {frame.width} {frame.height}"
-      id="ground"
-      role="group"
-      aria-label="The training ground"
-      on.pointermove={dragging.follow(event)}
-      on.pointerup={dragging.put_down(event)}
-      on.pointercancel={dragging.cancel()}
-    >
-      <Scenery wind={on_show.scene.weather.wind}/>
-      if on_show.has_answers {
-        <ParkingLanes/>
-        <ReachTape/>
-      }
-      for i, obstacle in @layout.obstacles key i {
-        <Movable piece={:obstacle(i)} label="Obstacle {i + 1}, {obstacle.kind.label}">
-          <Structure obstacle={obstacle}/>
-        </Movable>
-      }
-      <Movable piece={:fire} label="Fire">
-        <FirePan at={@layout.fire_at} size={nozzle.shown?.fire_size() else 1.0}/>
-      </Movable>
-      if on_show.has_answers {
-        <g class.faded={nozzle.stream is not none}>
-          for answer in answers.arcs { <Stream answer={answer}/> }
-        </g>
-      }
-      for i, made in @tries key i {
-        if made is :shot(shot) { <ShotTrace shot={shot}/> }
-      }
-      if nozzle.stream is some(path) { <Water path={path}/> }
-      if held.shot is some(shot) { <HeldStream path={shot.trace}/> }
-      <Movable piece={:truck} label="Truck">
-        <FireTruck scene={on_show.scene} tilt={@tilt} is_crowded={@is_crowded}/>
-      </Movable>
-      <Movable piece={:aim} label="Landing point">
-        <Crosshair aim={@layout.aim} is_unreachable={@is_unreachable}/>
-      </Movable>
-      for i, made in @tries key i {
-        if made is :shot(shot) { <ShotLabel shot={shot} number={i + 1}/> }
-      }
-      if on_show.has_answers { <TiltLabels/> }
-    </svg>
-  </div>
+  <div class="stage" id="stage">children()</div>
+}
+
+// Each layer is painted over those before it.
+view Ground() {
+  live tries = examiner.current?.question().tries else []
+
+  <svg
+    viewBox="{frame.left} {frame.top} {frame.width} {frame.height}"
+    id="ground"
+    role="group"
+    aria-label="The training ground"
+    on.pointermove={dragging.follow(event)}
+    on.pointerup={dragging.put_down(event)}
+    on.pointercancel={dragging.cancel()}
+  >
+    <Scenery wind={on_show.scene.weather.wind}/>
+    if on_show.has_answers {
+      <ParkingLanes/>
+      <ReachTape/>
+    }
+    <ObstaclesAndFire/>
+    <Streams tries={@tries}/>
+    <TruckAndCrosshair/>
+    <Labels tries={@tries}/>
+  </svg>
+}
+
+view ObstaclesAndFire() {
+  live layout = on_show.scene.layout
+
+  for i, obstacle in @layout.obstacles key i {
+    <Movable piece={:obstacle(i)} label="Obstacle {i + 1}, {obstacle.kind.label}">
+      <Structure obstacle={obstacle}/>
+    </Movable>
+  }
+  <Movable piece={:fire} label="Fire">
+    <FirePan at={@layout.fire_at} size={nozzle.shown?.fire_size() else 1.0}/>
+  </Movable>
+}
+
+view Streams(tries: List<Try>) {
+  if on_show.has_answers {
+    <g class.faded={nozzle.stream is not none}>
+      for answer in answers.arcs { <Stream answer={answer}/> }
+    </g>
+  }
+  for i, made in tries key i {
+    if made is :shot(shot) { <ShotTrace shot={shot}/> }
+  }
+  if nozzle.stream is some(path) { <Water path={path}/> }
+  if held.shot is some(shot) { <HeldStream path={shot.trace}/> }
+}
+
+view TruckAndCrosshair() {
+  live layout = on_show.scene.layout
+  live is_crowded = on_show.has_answers and not @layout.has_room_for_truck()
+
+  <Movable piece={:truck} label="Truck">
+    <FireTruck scene={on_show.scene} tilt={nozzle.tilt} is_crowded={@is_crowded}/>
+  </Movable>
+  <Movable piece={:aim} label="Landing point">
+    <Crosshair aim={@layout.aim} is_unreachable={answers.is_unreachable}/>
+  </Movable>
+}
+
+view Labels(tries: List<Try>) {
+  for i, made in tries key i {
+    if made is :shot(shot) { <ShotLabel shot={shot} number={i + 1}/> }
+  }
+  if on_show.has_answers { <TiltLabels/> }
 }
