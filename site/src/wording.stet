@@ -10,9 +10,19 @@ import ./rules/strikes { Strike }
 import ./rules/units { Degrees, Meters, meters_per_second_in_a_knot }
 
 pub fn wind(tailwind: Int) -> Text {
+  speed = wind_speed(tailwind) else return wind_name(tailwind)
+  "{wind_name(tailwind)} {speed}"
+}
+
+pub fn wind_name(tailwind: Int) -> Text {
   if tailwind == 0 { return "Still air" }
-  speed = (F64(tailwind.abs()) * meters_per_second_in_a_knot).to_fixed(1)
-  "{tailwind.abs()} kt {if tailwind < 0 { "headwind" } else { "tailwind" }} ({speed} m/s)"
+  "{tailwind.abs()} kt {if tailwind < 0 { "headwind" } else { "tailwind" }}"
+}
+
+// What goes in brackets after the wind's name, unless the air is still.
+pub fn wind_speed(tailwind: Int) -> Text? {
+  if tailwind == 0 { return none }
+  "({(F64(tailwind.abs()) * meters_per_second_in_a_knot).to_fixed(1)} m/s)"
 }
 
 pub fn verdict(offered: [Branch]) -> Text {

@@ -13,3 +13,8 @@ test "a held tilt is past a limit only once it's beyond it" {
   expect beyond_limit(70.1, Truck {}) == "That tilt is past the nozzle's limit of 70.0°."
   expect beyond_limit(-15.1, Truck {}) == "That tilt is past the nozzle's limit of -15.0°."
 }
+
+test "a wind is named in knots, and has its speed unless it's still" {
+  expect [-10, 0, 6].map(wind)
+    == ["10 kt headwind (5.1 m/s)", "Still air", "6 kt tailwind (3.1 m/s)"]
+}

@@ -3,8 +3,8 @@ import ../drill
 import ../rules/fitting { best_fit, is_strained, typical_error }
 import ../rules/flight { highest_drag, highest_speed, lowest_drag, lowest_speed }
 import ../rules/lessons { sample_throws }
+import ./drill_slider { DrillSlider }
 import ./fit_chart { FitChart }
-import ./slider { Slider }
 import ./throws { ThrowForm, ThrowTable }
 
 pub view Calibration() {
@@ -32,32 +32,26 @@ view ModelSliders() {
   live model = drill.current.model
 
   <div class="controls">
-    <label class="slider">
-      <span>"Nozzle speed" <b id="speed">"{@model.speed.to_fixed(1)} m/s"</b></span>
-      <Slider
-        aria-label="Nozzle speed"
-        min={lowest_speed}
-        max={highest_speed}
-        step="0.1"
-        setting={@model.speed}
-        on.slide={drill.preview(it => it.model.speed = value)}
-        on.settle={drill.settle()}
-        on.cancel={drill.abandon()}
-      />
-    </label>
-    <label class="slider">
-      <span>"Drag" <b id="drag">"{(@model.drag * 100.0).to_fixed(2)}% a meter"</b></span>
-      <Slider
-        aria-label="Drag"
-        min={lowest_drag}
-        max={highest_drag}
-        step="0.0001"
-        setting={@model.drag}
-        on.slide={drill.preview(it => it.model.drag = value)}
-        on.settle={drill.settle()}
-        on.cancel={drill.abandon()}
-      />
-    </label>
+    <DrillSlider
+      name="Nozzle speed"
+      reading="{@model.speed.to_fixed(1)} m/s"
+      reading_id="speed"
+      min={lowest_speed}
+      max={highest_speed}
+      step="0.1"
+      setting={@model.speed}
+      on.slide={drill.preview(it => it.model.speed = value)}
+    />
+    <DrillSlider
+      name="Drag"
+      reading="{(@model.drag * 100.0).to_fixed(2)}% a meter"
+      reading_id="drag"
+      min={lowest_drag}
+      max={highest_drag}
+      step="0.0001"
+      setting={@model.drag}
+      on.slide={drill.preview(it => it.model.drag = value)}
+    />
   </div>
 }
 

@@ -2,6 +2,7 @@
 import ../rules/fitting { Throw }
 import ../rules/flight { Jet, Model }
 import ../rules/units { Degrees }
+import ../wording
 
 const left = 46.0
 const right = 500.0
@@ -9,7 +10,7 @@ const top = 18.0
 const bottom = 218.0
 
 data Sample { tilt: F64, distance: F64 }
-data Curve { jet: Jet, samples: List<Sample> }
+data Curve { jet: Jet, name: Text, samples: List<Sample> }
 data Axes { lowest_tilt: Int, longest: Int }
 
 fn Axes.x(self, tilt: F64) -> F64 {
@@ -19,24 +20,20 @@ fn Axes.x(self, tilt: F64) -> F64 {
 fn Axes.y(self, distance: F64) -> F64 { bottom - (bottom - top) * distance / F64(@longest) }
 
 // Water that's blown back behind the nozzle is left off the chart.
-fn curve(jet: Jet, lowest_tilt: Int) -> Curve {
+fn curve(throw: Throw, model: Model, lowest_tilt: Int) -> Curve {
+  (jet, name) = (throw.jet(model), wording.wind_name(throw.tailwind).lower_ascii())
   var samples = List<Sample>()
   for tilt in lowest_tilt..=90 by 3 {
     samples.push(Sample { tilt: F64(tilt), distance: jet.throw(Degrees(tilt)) })
   }
 
-  Curve { jet, samples: samples.filter(sample => sample.distance >= 0.0) }
-}
-
-fn wind_name(jet: Jet) -> Text {
-  if jet.tailwind == 0.0 { return "still air" }
-  "{jet.tailwind.abs()} kt {if jet.tailwind < 0.0 { "headwind" } else { "tailwind" }}"
+  Curve { jet, name, samples: samples.filter(sample => sample.distance >= 0.0) }
 }
 
 pub view FitChart(model: Model, throws: List<Throw>) {
   live lowest_tilt = if throws.any(throw => throw.tilt < 0) { -45 } else { 0 }
-  live conditions = Map.of(throws, throw => ((throw.tailwind, throw.height), throw.jet(model)))
-  live curves = @conditions.values().map(jet => curve(jet, @lowest_tilt))
+  live conditions = Map.of(throws, throw => ((throw.tailwind, throw.height), throw))
+  live curves = @conditions.values().map(throw => curve(throw, model, @lowest_tilt))
 
   distances = @curves.flat_map(it => it.samples.map(sample => sample.distance))
     + throws.map(throw => F64(throw.distance))
@@ -78,7 +75,7 @@ view Line(curve: Curve, axes: Axes) {
   <polyline points={curve.samples.map(it => "{axes.x(it.tilt)},{axes.y(it.distance)}").join(" ")}/>
   if curve.samples.max_by(sample => sample.distance) is some(peak) {
     <text class="name" x={max(axes.x(peak.tilt), left + 45.0)} y={axes.y(peak.distance) - 9.0}>
-      {wind_name(curve.jet)}
+      {curve.name}
     </text>
   }
 }

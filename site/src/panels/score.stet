@@ -4,7 +4,7 @@ import extra/data_table { column }
 import ../rules/quiz { Quiz, most_tries }
 import ../wording
 
-pub data Entry { name: Text, wind: Text, tries: Int, points: Int }
+pub data Entry { name: Text, wind: Text, speed: Text?, tries: Int, points: Int }
 
 pub Entry is fields.Fields
 
@@ -13,7 +13,8 @@ fn entries(quiz: Quiz) -> List<Entry> {
     question = quiz.questions[index]
     Entry {
       name: "Question {index + 1}",
-      wind: wording.wind(question.tailwind),
+      wind: wording.wind_name(question.tailwind),
+      speed: wording.wind_speed(question.tailwind),
       tries: question.tries.size,
       points: question.points(),
     }
@@ -37,7 +38,7 @@ pub view Score(quiz: Quiz) {
     <data_table.Table table={@table} label="Points for each question">
       view cell(entry, field) {
         if field == "wind" {
-          <WindCell wind={entry.wind}/>
+          <WindCell entry={entry}/>
         } else {
           {@table.cell_text(entry, field)}
         }
@@ -47,11 +48,9 @@ pub view Score(quiz: Quiz) {
 }
 
 // On a phone this may wrap before the speed in brackets, but not within it.
-view WindCell(wind: Str) {
-  (knots, speed) = wind.cut('(')
-
+view WindCell(entry: Entry) {
   <span>
-    {knots}
-    if speed is some(rest) { <span class="speed">"({rest}"</span> }
+    {entry.wind}
+    if entry.speed is some(speed) { " " <span class="speed">{speed}</span> }
   </span>
 }

@@ -1,34 +1,30 @@
+// The sliders for the wind and its gusts.
 import ../drill
 import ../wording
-import ./slider { Slider, whole }
+import ./drill_slider { DrillSlider }
+import ./slider { whole }
 
 pub view WeatherControls() {
   live weather = drill.current.weather
   live wind = wording.wind(drill.current.tailwind())
 
-  <label class="slider">
-    <span>"Wind" <b id="wind">{@wind}</b></span>
-    <Slider
-      aria-label="Wind"
-      aria-valuetext={@wind}
-      min="-40"
-      max="40"
-      setting={F64(@weather.wind)}
-      on.slide={drill.preview(it => it.weather.wind = whole(value))}
-      on.settle={drill.settle()}
-      on.cancel={drill.abandon()}
-    />
-  </label>
-  <label class="slider">
-    <span>"Gusts" <b id="gusts">"± {@weather.gust} kt"</b></span>
-    <Slider
-      aria-label="Gusts"
-      min="0"
-      max="15"
-      setting={F64(@weather.gust)}
-      on.slide={drill.preview(it => it.weather.gust = whole(value))}
-      on.settle={drill.settle()}
-      on.cancel={drill.abandon()}
-    />
-  </label>
+  <DrillSlider
+    name="Wind"
+    reading={@wind}
+    reading_id="wind"
+    aria-valuetext={@wind}
+    min="-40"
+    max="40"
+    setting={F64(@weather.wind)}
+    on.slide={drill.preview(it => it.weather.wind = whole(value))}
+  />
+  <DrillSlider
+    name="Gusts"
+    reading="± {@weather.gust} kt"
+    reading_id="gusts"
+    min="0"
+    max="15"
+    setting={F64(@weather.gust)}
+    on.slide={drill.preview(it => it.weather.gust = whole(value))}
+  />
 }
