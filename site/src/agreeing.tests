@@ -3,7 +3,8 @@
 import test_tabs { BrowserTab, css }
 import ./helpers/acting { open_on }
 import ./helpers/reading { painted, place_of, readout, text_of }
-import ./rules/aiming { Branch, solve }
+import ./rules/aiming { solve }
+import ./rules/arcs { Branch }
 import ./rules/parking { parked_at }
 import ./rules/samples { busy_scene }
 import ./rules/scene { Aim, Scene }

@@ -1,6 +1,8 @@
 // What the rules make of the scene that's on the page.
 import ./on_show
-import ./rules/aiming { Branch, Fan, Outcome }
+import ./rules/aiming
+import ./rules/arcs { Branch, Outcome }
+import ./rules/fan { Fan }
 import ./rules/gusts { Band }
 import ./rules/parking { Rating }
 import ./rules/reach

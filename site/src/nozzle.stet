@@ -4,7 +4,7 @@ import ./answers
 import ./drill
 import ./examiner
 import ./on_show
-import ./rules/aiming { Branch }
+import ./rules/arcs { Branch }
 import ./rules/attack { Attack }
 import ./rules/paths { end_of }
 

@@ -1,5 +1,5 @@
 // The sentences in which the page gives its answers.
-import ./rules/aiming { Branch, Outcome }
+import ./rules/arcs { Branch, Outcome }
 import ./rules/attack { Attack }
 import ./rules/gusts { Band }
 import ./rules/parking { Rating, Span, distances }

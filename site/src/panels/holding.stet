@@ -2,7 +2,7 @@
 import icons { Icon }
 import ../held
 import ../on_show
-import ../rules/aiming { Branch }
+import ../rules/arcs { Branch }
 import ../rules/units { Degrees }
 import ../wording
 import ./close_enough

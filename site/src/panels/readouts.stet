@@ -5,7 +5,7 @@ import ../answers { Answer }
 import ../drill
 import ../nozzle
 import ../on_show
-import ../rules/aiming { Branch }
+import ../rules/arcs { Branch }
 import ../rules/attack { seconds_to_put_out }
 import ../rules/parking
 import ../wording

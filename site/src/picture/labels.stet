@@ -1,6 +1,6 @@
 // The labels of the arcs and shots. They're drawn last, so that no stream or piece crosses one.
 import ../answers
-import ../rules/aiming { Arc, Branch }
+import ../rules/arcs { Arc, Branch }
 import ../rules/geometry { Point }
 import ../rules/shots { Shot }
 import ./frame

@@ -1,6 +1,6 @@
 // The arcs and their gust bands.
 import ../answers { Answer }
-import ../rules/aiming { Arc }
+import ../rules/arcs { Arc }
 import ../rules/geometry { Point }
 import ../rules/paths { end_of }
 import ../rules/shots { Shot }

@@ -1,7 +1,8 @@
 import ./fine { aim_of, cut_near, depth_in, launch, place_of }
+import ./geometry { Point }
 import ./obstacles { Kind, Obstacle }
 import ./parking { parked_at }
-import ./paths { covers, end_of, up_to }
+import ./paths { covers, end_of, squared_miss }
 import ./samples { brink_scene, busy_scene, sample }
 import ./scene { Scene }
 import ./units { Degrees }

@@ -1,4 +1,5 @@
-import ./aiming { Branch, solve }
+import ./aiming { solve }
+import ./arcs { Branch }
 import ./fine { aim_of, cut_inside, cut_near, is_aimed_at, launch }
 import ./lessons { Lesson }
 import ./obstacles { Kind, Obstacle, first_hit }

@@ -1,4 +1,5 @@
-import ./aiming { Branch, solve }
+import ./aiming { solve }
+import ./arcs { Branch }
 import ./fitting { best_fit }
 import ./parking { parked_at }
 

@@ -1,5 +1,7 @@
 // Where the truck could park and still reach the landing point.
-import ./aiming { Branch, Fan, Outcome, solve, solve_with }
+import ./aiming { solve, solve_with }
+import ./arcs { Branch, Outcome }
+import ./fan { Fan }
 import ./obstacles { Mark, ground_length }
 import ./scene { Aim, Layout, Scene }
 import ./strikes { first_strike }

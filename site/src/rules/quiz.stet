@@ -1,5 +1,6 @@
 // A test of five questions on one drill, which share one tank of water.
-import ./aiming { Branch, solve }
+import ./aiming { solve }
+import ./arcs { Branch }
 import ./obstacles { Mark, ground_length }
 import ./parking { is_borne_out, nearest_workable, parked_at, survey }
 import ./scene { Scene, Weather, Wind }

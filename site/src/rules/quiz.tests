@@ -1,4 +1,4 @@
-import ./aiming { Branch }
+import ./arcs { Branch }
 import ./obstacles { Obstacle }
 import ./samples { busy_scene, lesson, sample }
 

@@ -1,5 +1,6 @@
 import random
-import ./aiming { Branch, solve }
+import ./aiming { solve }
+import ./arcs { Branch }
 import ./flight { Model }
 import ./geometry { Point }
 import ./lessons { Lesson, first_scene }

@@ -1,6 +1,8 @@
 // Compares the search with a slow one, which tries every tenth of a degree from straight down to
 // straight up.
-import ./aiming { Arc, Branch, Fan, Outcome, solve, solve_with }
+import ./aiming { solve, solve_with }
+import ./arcs { Arc, Branch, Outcome }
+import ./fan { Fan }
 import ./fine { Place, aim_of, depth_in, place_of }
 import ./geometry { Point, squared_distance }
 import ./obstacles { Kind, Obstacle, first_hit }

@@ -1,5 +1,6 @@
 // A trainee's shot: where its water goes in the steady wind, and what's said of it.
-import ./aiming { Branch, solve }
+import ./aiming { solve }
+import ./arcs { Branch }
 import ./geometry { Point }
 import ./obstacles { Kind, clears, first_hit, gets_to, runs_into, stops_on }
 import ./paths { end_of, squared_miss }

@@ -1,4 +1,6 @@
-import ./aiming { Branch, Fan, solve, solve_with }
+import ./aiming { solve, solve_with }
+import ./arcs { Branch }
+import ./fan { Fan }
 import ./fine { Place, aim_of, cut_inside, depth_in, launch, place_of }
 import ./flight { Model }
 import ./geometry { squared_distance }

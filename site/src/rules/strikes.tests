@@ -1,5 +1,6 @@
 import random
-import ./aiming { Branch, solve }
+import ./aiming { solve }
+import ./arcs { Branch }
 import ./fine { Place, aim_of, cut_inside, depth_in, is_aimed_at, launch }
 import ./obstacles { Obstacle }
 import ./samples { crowded_shot, sample, skin_shot }
