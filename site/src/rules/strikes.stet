@@ -2,20 +2,12 @@
 import ./geometry { Point, squared_distance }
 import ./obstacles { Kind, Obstacle, clears, first_hit, stops_on }
 import ./paths { end_of }
+import ./puffs { Puff, puffs_in_a_knot, stream_in }
 import ./scene { Gust, Scene, Weather }
 import ./units { Degrees }
 
-const puffs_in_a_knot = 64
-
-// A gust from behind the truck, in sixty-fourths of a knot. One from ahead is negative.
-pub type Puff = Int where -15 * puffs_in_a_knot <= it <= 15 * puffs_in_a_knot
-
 // The puff is 0 if it's the steady stream that strikes.
 pub data Strike { puff: Puff, kind: Kind }
-
-fn stream_in(scene: Scene, tilt: Degrees, puff: Puff) -> List<Point> {
-  scene.stream(tilt, F64(puff) / F64(puffs_in_a_knot))
-}
 
 spec fn is_real(strike: Strike, scene: Scene, tilt: Degrees) -> Bool {
   (stream, obstacles) = (stream_in(scene, tilt, strike.puff), scene.layout.obstacles)
