@@ -13,7 +13,7 @@ pub table Happening | ends: List<Activity> {
   test_started      | [:drag, :spray]
   truck_parked      | [:drag]
   test_left         | [:drag, :spray, :test]
-  piece_let_go      | [:drag]
+  piece_put_down    | [:drag]
 }
 
 var under_way = Set<Activity>()

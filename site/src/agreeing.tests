@@ -15,7 +15,7 @@ with test_tabs
 // The class that the arc's lane should have where the truck is parked.
 fn lane_class(parked: Scene, branch: Branch) -> Text {
   arc = solve(parked, branch).arc() else return "track"
-  if first_strike(parked, arc.tilt) is none { "clear" } else { "gusty" }
+  if first_strike(parked, arc.tilt) is none { "clear" } else { "warned" }
 }
 
 fn warnings(scene: Scene, branch: Branch) -> List<Text> {

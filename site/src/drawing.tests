@@ -36,11 +36,11 @@ test "stronger gusts dim a parking lane without shortening it" {
   tab = open_tab("/")
   tab.click("Over the fuselage")
   tab.type("Gusts", "0")
-  expect tab.count(css(".gusty")) == 0
+  expect tab.count(css(".warned")) == 0
   before = tab.bounding_boxes(css(".branch-high .clear")).map(box => (box.x, box.width))
   tab.type("Gusts", "15")
   expect tab.count(css(".branch-high .clear")) == 0
-  expect tab.bounding_boxes(css(".branch-high .gusty")).map(box => (box.x, box.width)) == before
+  expect tab.bounding_boxes(css(".branch-high .warned")).map(box => (box.x, box.width)) == before
 }
 
 test "a held stream isn't drawn over an arc's label" {

@@ -32,7 +32,7 @@ test "a steady stream that goes on to hit a container is warned of, with or with
   expect readout(tab, "arc-low")[0] == "19.7°"
   expect readout(tab, "arc-low")[2..] == ["It goes on to hit the container."]
   expect readout(tab, "arc-high")[0] == "62.8°" and readout(tab, "arc-high").size == 2
-  expect painted(tab, ".lanes .branch-low")[15] == "gusty"
+  expect painted(tab, ".lanes .branch-low")[15] == "warned"
   expect painted(tab, ".lanes .branch-high")[15] == "clear"
   expect tab.is_visible("Reaches, but can hit an obstacle")
 
@@ -131,7 +131,7 @@ test "the page keeps its warning of the tower as the gusts grow" {
   for gust in [5, 10, 15] {
     tab.type("Gusts", "{gust}")
     expect readout(tab, "arc-high").last() == "A gust can put it on the drill tower."
-    expect painted(tab, ".lanes .branch-high")[9] == "gusty"
+    expect painted(tab, ".lanes .branch-high")[9] == "warned"
   }
 
   // The streams that stop on the tower are drawn apart from those that land on either side of it.

@@ -14,7 +14,7 @@ table Topic | title: Str {
 // This is kept outside the view, which goes during a test.
 var topic = Topic.model
 
-// A slider that goes while it's held is never let go, so its preview would stay on show.
+// A slider that goes in the middle of a slide is never let go, so its preview would stay on show.
 fn open(chosen: Topic) {
   @topic = chosen
   drill.abandon()

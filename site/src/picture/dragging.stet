@@ -14,17 +14,16 @@ const slack = 3.0
 // In centimeters. Only the landing point can stand between two marks.
 const fine_step = 10
 
-// `start` is where the piece was, and `press` is the event that picked it up.
-data Hold { piece: Piece, start: Point, press: Press, has_moved: Bool = false }
-data Press { pointer: Int, x: F64, y: F64 }
+// `start` is where the piece was. The pointer picked it up at (x, y), in the picture's pixels.
+data Grab { piece: Piece, start: Point, pointer: Int, x: F64, y: F64, has_moved: Bool = false }
 
-var last_hold: Hold? = none
+var last_grab: Grab? = none
 
-live hold = if activities.is_dragging { @last_hold } else { none }
+live grab = if activities.is_dragging { @last_grab } else { none }
 
 // The truck's mark, leaving out a drag that's under way.
-pub live truck_at_rest = if @hold is some(held) and held.piece == :truck {
-  nearest_mark(held.start)
+pub live truck_at_rest = if @grab is some(grabbed) and grabbed.piece == :truck {
+  nearest_mark(grabbed.start)
 } else {
   on_show.scene.layout.truck_at
 }
@@ -38,40 +37,46 @@ fn can_move(piece: Piece) -> Bool {
 fn pick_up(piece: Piece, event: PointerEvent) {
   if event.button != 0 or activities.is_dragging or not can_move(piece) { return }
   ground = page.rect("#ground") else return
-  press = Press { pointer: event.id, x: event.client_x - ground.x, y: event.client_y - ground.y }
-  @last_hold = Hold { piece, start: position(on_show.scene.layout, piece), press }
+  @last_grab = Grab {
+    piece,
+    start: position(on_show.scene.layout, piece),
+    pointer: event.id,
+    x: event.client_x - ground.x,
+    y: event.client_y - ground.y,
+  }
+
   activities.begin(:drag)
 }
 
 // The event has to come from the whole picture, whose width gives the scale.
 pub fn follow(event: PointerEvent) {
-  held = @hold else return
-  (across, up) = (event.x - held.press.x, held.press.y - event.y)
-  if event.id != held.press.pointer or (not held.has_moved and across.hypot(up) < slack) { return }
-  @last_hold = Hold { ..held, has_moved: true }
+  grabbed = @grab else return
+  (across, up) = (event.x - grabbed.x, grabbed.y - event.y)
+  if event.id != grabbed.pointer or (not grabbed.has_moved and across.hypot(up) < slack) { return }
+  @last_grab = Grab { ..grabbed, has_moved: true }
 
   point = Point {
-    x: held.start.x + frame.centimeters(across, event.width),
-    y: held.start.y + frame.centimeters(up, event.width),
+    x: grabbed.start.x + frame.centimeters(across, event.width),
+    y: grabbed.start.y + frame.centimeters(up, event.width),
   }
 
   if activities.is_testing { return examiner.move_truck(nearest_mark(point)) }
   drill.preview(it => {
-    place = if held.piece == :aim { snapped(it.layout, point) } else { point }
-    put(edit it.layout, held.piece, place)
+    place = if grabbed.piece == :aim { snapped(it.layout, point) } else { point }
+    put(edit it.layout, grabbed.piece, place)
   })
 }
 
 pub fn put_down(event: PointerEvent) {
-  if @hold?.press.pointer != event.id { return }
-  activities.report(:piece_let_go)
+  if @grab?.pointer != event.id { return }
+  activities.report(:piece_put_down)
   drill.settle()
 }
 
 pub fn cancel() {
   if not activities.is_dragging { return }
   if activities.is_testing { examiner.move_truck(@truck_at_rest) } else { drill.abandon() }
-  activities.report(:piece_let_go)
+  activities.report(:piece_put_down)
 }
 
 fn nudge(piece: Piece, event: KeyEvent) {
@@ -105,7 +110,7 @@ pub view Movable(piece: Piece, label: Str, children: view()) {
 
   <g
     class.movable={@is_movable}
-    class.held={@hold?.piece == piece}
+    class.dragged={@grab?.piece == piece}
     tabindex={if @is_movable { some(0) } else { none }}
     autofocus={@is_movable and examiner.is_parking}
     role="slider"

@@ -5,7 +5,7 @@
 .workable { fill: #3ecf7a; opacity: 0.24; }
 .track { fill: #fff; opacity: 0.06; }
 .clear { fill: var(--branch); }
-.gusty { fill: var(--branch); opacity: 0.4; }
+.warned { fill: var(--branch); opacity: 0.4; }
 .lane-name { fill: var(--branch); font-size: 13px; font-weight: 700; text-anchor: end; }
 .truck-line { stroke: #e3f23f; stroke-width: 2.5; stroke-linecap: round; }
 
@@ -27,7 +27,7 @@
 .legend li { display: flex; align-items: center; gap: 0.4rem; margin: 0; }
 .legend i { width: 1.25rem; }
 .key-workable { height: 0.7rem; background: #3ecf7a66; }
-.key-gusty { height: 0.7rem; background: linear-gradient(#5cb8ff66 50%, #c39bff66 50%); }
+.key-warned { height: 0.7rem; background: linear-gradient(#5cb8ff66 50%, #c39bff66 50%); }
 .key-tape { border-top: 2px solid #fff; }
 .key-still { border-top: 2px dashed #ffb454; }
 

@@ -18,8 +18,8 @@ view ParkingLane(lane: Lane) {
   <g class="branch-{lane.branch.name}" transform="translate(0 {60 + Int(lane.branch) * 24})">
     <text class="lane-name" x="-18" y="14">{lane.branch.label}</text>
     <Strip class="track" stretch={Stretch { first: 0, last: lane.ratings.size - 1 }} height="18"/>
-    for stretch in stretches(lane.ratings, [:gusty]) {
-      <Strip class="gusty" stretch={stretch} height="18"/>
+    for stretch in stretches(lane.ratings, [:warned]) {
+      <Strip class="warned" stretch={stretch} height="18"/>
     }
     for stretch in stretches(lane.ratings, [:clear]) {
       <Strip class="clear" stretch={stretch} height="18"/>
@@ -54,7 +54,7 @@ pub view ReachTape() {
 pub view Legend() {
   <ul class="legend">
     <li><i class="key-workable"></i>"Park the nozzle here"</li>
-    <li><i class="key-gusty"></i>"Reaches, but can hit an obstacle"</li>
+    <li><i class="key-warned"></i>"Reaches, but can hit an obstacle"</li>
     <li><i class="key-tape"></i>"Longest throw"</li>
     <li><i class="key-still"></i>"In still air"</li>
   </ul>

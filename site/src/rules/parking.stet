@@ -7,10 +7,10 @@ import ./scene { Aim, Layout, Scene }
 import ./strikes { first_strike }
 import ./units { Meters }
 
-// From a gusty spot the arc is offered with a warning, either of a gust or of its steady stream.
-pub type Rating = unworkable | gusty | clear
+// From a `warned` mark the arc is offered, but its steady stream or a gust strikes an obstacle.
+pub type Rating = unworkable | warned | clear
 
-pub const workable: List<Rating> = [:gusty, :clear]
+pub const workable: List<Rating> = [:warned, :clear]
 
 pub fn parked_at(scene: Scene, mark: Mark) -> Scene {
   // The claims below rely on this moving the truck, and nothing else.
@@ -35,7 +35,7 @@ spec fn matches(rating: Rating, scene: Scene, outcome: Outcome) -> Bool {
   :offered(arc) = outcome else return rating == :unworkable
   rating != :unworkable
     and if first_strike(scene, arc.tilt) returns strike {
-      (rating == :gusty) == (strike is not none)
+      (rating == :warned) == (strike is not none)
     }
 }
 
@@ -75,7 +75,7 @@ fn rate(fan: Fan, parked: Scene, branch: Branch) -> Rating {
 
   outcome = solve_with(fan, parked, branch)
   :offered(arc) = outcome else return :unworkable
-  if first_strike(parked, arc.tilt) is none { :clear } else { :gusty }
+  if first_strike(parked, arc.tilt) is none { :clear } else { :warned }
 }
 
 spec fn is_better_of(either: [Rating], low: [Rating], high: [Rating]) -> Bool {

@@ -72,8 +72,8 @@ test "a right call on the last try still leaves the parking, where the wind blow
 
 test "parking wins where the only arc has a warning, and loses on an obstacle" {
   drill = lesson(:upwind)
-  gusty = survey(drill).either.find(:gusty) else panic("some mark should have a warning")
-  (mark, points) = each((Mark(gusty), 3), (24, 0))
+  warned = survey(drill).either.find(:warned) else panic("some mark should have a warning")
+  (mark, points) = each((Mark(warned), 3), (24, 0))
   var quiz = started(drill)
   quiz.call()
   quiz.move_truck(mark)

@@ -1,4 +1,5 @@
-// A trainee's shot: where its water goes in the steady wind, and what's said of it.
+// Where the water goes at a given tilt in the steady wind, and what's said of it. This judges both
+// a trainee's shot in a test and a held tilt.
 import ./aiming { solve }
 import ./arcs { Branch }
 import ./geometry { Point }

@@ -1,4 +1,4 @@
-// Whether the stream can stop on an obstacle that isn't its target, while the nozzle is held still.
+// Whether the stream can stop on an obstacle that isn't its target, while the nozzle stays still.
 import ./geometry { Point, squared_distance }
 import ./obstacles { Kind, Obstacle, clears, first_hit, stops_on }
 import ./paths { end_of }
