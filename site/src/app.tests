@@ -1,12 +1,29 @@
 // The page's answers, in words and figures. The tilts and distances in the page tests come from a
 // separate, finer simulation.
-import test_tabs { css, open_blank_tab, open_tab, wait }
+import test_tabs { BrowserTab, css, open_blank_tab, open_tab, wait }
 import ./helpers/acting { drag, open_on }
 import ./helpers/reading { number_in, place_of, readout, text_of }
 import ./rules/flight { Model }
 import ./rules/samples { sample }
 
 with test_tabs
+
+// The tilts of the two arcs, the longest throw and the water.
+fn figures(tab: BrowserTab) -> List<Text> { tab.texts(css(".readouts strong")) }
+
+test "the example in README.md runs as it's shown" {
+  tab = open_tab("/")
+  expect text_of(tab, "verdict") == "Both arcs reach"
+  expect figures(tab) == ["17.7°", "49.2°", "50.5 m", "128 s"]
+  tab.type("Wind", "0")
+  expect figures(tab) == ["12.4°", "64.0°", "61.5 m", "128 s"]
+  tab.click("Hold the low arc")
+  tab.type("Wind", "-20")
+  expect text_of(tab, "verdict") == "Unreachable from here" and figures(tab)[2] == "40.6 m"
+  expect text_of(tab, "held") == "Held at 12.4°: 9.4 m short."
+  tab.click("Drive 5 m to a workable spot")
+  expect text_of(tab, "verdict") == "Both arcs reach" and figures(tab)[..2] == ["21.8°", "32.6°"]
+}
 
 test "both arcs are drawn from the nozzle to the fire, until a headwind is too strong" {
   tab = open_tab("/")
